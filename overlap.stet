@@ -12,6 +12,7 @@ pub type Refusal =
   | closed_writer
   | already_released(Int)  // A writer can't start before this, the next position to be released.
   | broken_promise(Int)    // The writer promised to write nothing before this position.
+  | over_capacity(Int)     // Until more is released, a block has to fit before this position.
 
 Refusal is Shown {
   fn text(self) -> Text {
@@ -19,9 +20,16 @@ Refusal is Shown {
       :closed_writer => "the writer is closed"
       :already_released(position) => "every position before {position} has been released"
       :broken_promise(promise) => "the writer promised to write nothing before position {promise}"
+      :over_capacity(limit) => "the buffer's capacity only has room before position {limit}"
     }
   }
 }
+
+// What was written at one position. At a hole, the value is none and the count is 0.
+pub data Output<T: Owned + Copy> { position: Int, value: T?, count: Size }
+
+// What has been written so far at a position that's still in the buffer.
+type Cell<T: Owned + Copy> { value: T? = none, count: Size = 0 }
 
 pub type Buffer<T: Owned + Copy> {
   // How many positions, from `position` on, may be written.
@@ -31,11 +39,13 @@ pub type Buffer<T: Owned + Copy> {
   // The stream is known to reach this far, since a block ended here or a writer promised it.
   end: Int,
   writers: Writers,
+  // The first cell is for `position`. They only reach as far as something has been written.
+  cells: Deque<Cell<T>>,
 }
 
 // The stream begins at `start`, which may be negative.
 pub fn Buffer.new(capacity: Size, start: Int = 0) -> Buffer<T> {
-  Buffer { capacity, position: start, end: start, writers: Writers.new() }
+  Buffer { capacity, position: start, end: start, writers: Writers.new(), cells: Deque() }
 }
 
 // Opens a writer that promises to write nothing before `from`.
@@ -43,6 +53,32 @@ pub fn Buffer.open(edit self, from: Int) -> Writer fails Refusal {
   if from < @position { fail :already_released(@position) }
   @end = max(@end, from)
   @writers.open(from)
+}
+
+// Adds a block whose first value is for position `at`. Where a position already has a value, it
+// gets combine(that value, the block's value). The block is accepted or refused whole.
+pub fn Buffer.write(edit self, writer: Writer, at: Int, values: [T], combine: pure fn(T, T) -> T)
+    fails Refusal {
+  if @refusal(writer, at, values.size) is some(reason) { fail reason }
+  if values.is_empty() { return }
+
+  offset = at - @position
+  while @cells.size < offset + values.size { @cells.push_back(Cell {}) }
+  for index, value in values { @cells[offset + index].add(value, combine) }
+  @end = max(@end, at + values.size)
+}
+
+fn Buffer.refusal(self, writer: Writer, at: Int, size: Size) -> Refusal? {
+  promise = @promise_of(writer) else return :closed_writer
+  if size == 0 { return none }  // An empty block touches no position, wherever it is.
+  if at < promise { return :broken_promise(promise) }
+  if i128(at) + size > @room_before() { return :over_capacity(@room_before()) }
+  none
+}
+
+fn Cell.add(edit self, value: T, combine: pure fn(T, T) -> T) {
+  @value = if @value is some(so_far) { combine(so_far, value) } else { value }
+  @count += 1
 }
 
 // Promises that the writer will write nothing more before `position`. A promise can be repeated,
@@ -63,3 +99,20 @@ pub fn Buffer.promise_of(self, writer: Writer) -> Int? { @writers.promise_of(wri
 // Every position before this one is finished. It's the earliest promise of an open writer, or if
 // none is open, the furthest that anyone wrote or promised.
 pub fn Buffer.finished_before(self) -> Int { @writers.earliest_promise() else @end }
+
+// A block has to fit before this position, which moves on as positions are released.
+pub fn Buffer.room_before(self) -> Int {
+  @position.checked_add(@capacity) else Int.max_value()  // There are no positions past that.
+}
+
+// Returns what has been written so far at a position, or none if it has been released.
+pub fn Buffer.peek(self, position: Int) -> Output<T>? {
+  if position < @position { return none }
+  is_stored = position < @position + @cells.size
+  cell: Cell<T> = if is_stored { @cells[position - @position] } else { Cell {} }
+  cell.into_output(position)
+}
+
+fn Cell.into_output(take self, position: Int) -> Output<T> {
+  Output { position, value: @value, count: @count }
+}

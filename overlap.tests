@@ -33,3 +33,60 @@ test "a writer can't start before the stream does" {
   expect buffer.open(-5) fails :already_released(-4)
   expect buffer.promise_of(buffer.open(-4)) == -4
 }
+
+fn add(a: Int, b: Int) -> Int { a + b }
+
+test "overlapping blocks are combined and counted" {
+  var buffer = Buffer<Int>.new(8)
+  writer = buffer.open(0)
+  buffer.write(writer, 1, [1, 2], add)
+  buffer.write(writer, 2, [10, 20], add)
+  expect buffer.peek(0) == Output<Int> { position: 0, value: none, count: 0 }
+  expect buffer.peek(1) == Output<Int> { position: 1, value: 1, count: 1 }
+  expect buffer.peek(2) == Output<Int> { position: 2, value: 12, count: 2 }
+  expect buffer.peek(3) == Output<Int> { position: 3, value: 20, count: 1 }
+  expect buffer.peek(4) == Output<Int> { position: 4, value: none, count: 0 }
+  expect buffer.peek(-1) is none
+}
+
+test "the combiner gets the earlier value first" {
+  var buffer = Buffer<Text>.new(1)
+  writer = buffer.open(0)
+  for word in ["a", "b", "c"] { buffer.write(writer, 0, [word], (a, b) => "{a},{b}") }
+  expect buffer.peek(0)?.value == "a,b,c"
+}
+
+test "a block that partly breaks a rule is refused whole" {
+  var buffer = Buffer<Int>.new(4)
+  writer = buffer.open(2)
+  expect buffer.write(writer, 1, [1, 1], add) fails :broken_promise(2)
+  expect buffer.write(writer, 2, [1, 1, 1], add) fails :over_capacity(4)
+  buffer.write(writer, 2, [5, 6], add)
+  buffer.close(writer)
+  expect buffer.write(writer, 2, [1], add) fails :closed_writer
+  expect [1, 2, 3, 4].map(at => buffer.peek(at)?.value) == [none, 5, 6, none]
+  expect buffer.finished_before() == 4
+}
+
+test "an empty block is accepted anywhere, and doesn't lengthen the stream" {
+  var buffer = Buffer<Int>.new(4)
+  writer = buffer.open(2)
+  buffer.write(writer, each(Int.min_value(), 0, 3, Int.max_value()), [], add)
+  buffer.close(writer)
+  expect buffer.finished_before() == 2
+  expect buffer.write(writer, 2, [], add) fails :closed_writer
+}
+
+test "positions at the ends of Int don't overflow" {
+  (lowest, highest) = (Int.min_value(), Int.max_value())
+  var early = Buffer<Int>.new(4, lowest), late = Buffer<Int>.new(4, highest - 2)
+  first = early.open(lowest)
+  early.write(first, lowest, [1], add)
+  expect early.write(first, highest, [1], add) fails :over_capacity(_)
+  expect early.peek(lowest)?.value == 1 and early.peek(highest)?.count == 0
+
+  last = late.open(highest - 2)
+  late.write(last, highest - 2, [1, 2], add)
+  expect late.write(last, highest - 1, [1, 2], add) fails :over_capacity(_)
+  expect late.peek(highest - 1)?.value == 2
+}
