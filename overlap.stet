@@ -43,6 +43,23 @@ pub type Buffer<T: Owned + Copy> {
   cells: Deque<Cell<T>>,
 }
 
+// A run of released positions, from `start` up to but not including `end`. Loop over it with `for`.
+// The holes after the last value aren't stored, so a promise far in the future costs no memory.
+pub type Released<T: Owned + Copy> {
+  pub readonly start: Int,
+  pub readonly end: Int,
+  cells: Deque<Cell<T>>,
+}
+
+pub Released<T> is Iterator {
+  fn next(edit self) -> Output<T>? {
+    if @start == @end { return none }
+    cell = @cells.pop_front() else Cell {}
+    @start += 1
+    cell.into_output(@start - 1)
+  }
+}
+
 // The stream begins at `start`, which may be negative.
 pub fn Buffer.new(capacity: Size, start: Int = 0) -> Buffer<T> {
   Buffer { capacity, position: start, end: start, writers: Writers.new(), cells: Deque() }
@@ -92,6 +109,23 @@ pub fn Buffer.promise(edit self, writer: Writer, position: Int) fails Refusal {
 
 // Ends a writer, and keeps what it wrote. Closing it again does nothing.
 pub fn Buffer.close(edit self, writer: Writer) { @writers.close(writer) }
+
+// Takes the finished positions out of the buffer: all of them, or the first `limit`.
+pub fn Buffer.release(edit self, limit: Size? = none) -> Released<T> {
+  start = @position
+  var end = @finished_before()
+  if limit is some(most) and i128(start) + most < end { end = start + most }
+
+  stored = min(end, start + @cells.size) - start
+  var cells = Deque<Cell<T>>()
+  cells.reserve(stored)
+  for _ in 0..stored {
+    cells.push_back(@cells.pop_front() else panic("the cells were counted"))
+  }
+
+  @position = end
+  Released { start, end, cells }
+}
 
 // Returns the writer's latest promise, or none if it's closed.
 pub fn Buffer.promise_of(self, writer: Writer) -> Int? { @writers.promise_of(writer) }

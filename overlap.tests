@@ -90,3 +90,84 @@ test "positions at the ends of Int don't overflow" {
   expect late.write(last, highest - 1, [1, 2], add) fails :over_capacity(_)
   expect late.peek(highest - 1)?.value == 2
 }
+
+fn values_of(take released: Released<Int>) -> List<Int?> {
+  (take released).map(output => output.value)
+}
+
+test "the slowest writer holds back the release" {
+  var buffer = Buffer<Int>.new(8)
+  fast = buffer.open(0)
+  slow = buffer.open(0)
+  buffer.write(fast, 0, [1, 1, 1, 1], add)
+  buffer.close(fast)
+  expect values_of(buffer.release()) == []
+
+  buffer.write(slow, 1, [10, 10], add)
+  buffer.promise(slow, 2)
+  expect values_of(buffer.release()) == [1, 11]
+  expect values_of(buffer.release()) == []
+
+  buffer.close(slow)
+  expect buffer.release().list() == [
+    Output<Int> { position: 2, value: 11, count: 2 },
+    Output<Int> { position: 3, value: 1, count: 1 },
+  ]
+}
+
+test "holes are released too, up to the furthest promise" {
+  var buffer = Buffer<Int>.new(4)
+  writer = buffer.open(1)
+  buffer.write(writer, 2, [7], add)
+  buffer.promise(writer, 6)
+  buffer.close(writer)
+  expect values_of(buffer.release()) == [none, none, 7, none, none, none]
+}
+
+test "a limit leaves the rest for a later release" {
+  var buffer = Buffer<Int>.new(4)
+  writer = buffer.open(0)
+  buffer.write(writer, 0, [1, 2, 3], add)
+  buffer.close(writer)
+  expect values_of(buffer.release(0)) == []
+  expect values_of(buffer.release(2)) == [1, 2]
+  expect values_of(buffer.release(2)) == [3]
+}
+
+test "a release makes room, and a promise alone doesn't" {
+  var buffer = Buffer<Int>.new(2)
+  writer = buffer.open(0)
+  buffer.write(writer, 0, [1, 2], add)
+  buffer.promise(writer, 1)
+  expect buffer.write(writer, 1, [10, 20], add) fails :over_capacity(2)
+  expect values_of(buffer.release()) == [1]
+  buffer.write(writer, 1, [10, 20], add)
+  buffer.close(writer)
+  expect values_of(buffer.release()) == [12, 20]
+}
+
+test "a late writer can add to what's finished, but not to what's released" {
+  var buffer = Buffer<Int>.new(4)
+  first = buffer.open(0)
+  buffer.write(first, 0, [1, 2, 3], add)
+  buffer.close(first)
+  expect values_of(buffer.release(1)) == [1]
+
+  expect buffer.open(0) fails :already_released(1)
+  late = buffer.open(1)
+  expect values_of(buffer.release()) == []
+  buffer.write(late, 1, [10], add)
+  buffer.close(late)
+  expect values_of(buffer.release()) == [12, 3]
+}
+
+test "a promise at the far end of Int is released at once" {
+  var buffer = Buffer<Int>.new(4, Int.min_value())
+  writer = buffer.open(Int.min_value())
+  buffer.write(writer, Int.min_value(), [1], add)
+  buffer.promise(writer, Int.max_value())
+  var released = buffer.release()
+  expect released.start == Int.min_value() and released.end == Int.max_value()
+  expect released.next()?.value == 1 and released.next()?.count == 0
+  expect values_of(buffer.release(5)) == []
+}
