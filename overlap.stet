@@ -3,9 +3,13 @@
 
 pub module
 
+import ./total { Total }
 import ./writers { Writers }
 
 pub type Writer = writers.Writer
+
+// A block's weights, which may be any finite numbers. They're added up, and don't scale the values.
+pub type Weights = uniform(F64) | per_value([F64])
 
 // Why a call was refused. A refused call changes nothing.
 pub type Refusal =
@@ -13,6 +17,8 @@ pub type Refusal =
   | already_released(Int)  // A writer can't start before this, the next position to be released.
   | broken_promise(Int)    // The writer promised to write nothing before this position.
   | over_capacity(Int)     // Until more is released, a block has to fit before this position.
+  | wrong_weight_count     // A block doesn't have one weight for each value.
+  | weight_not_finite
 
 Refusal is Shown {
   fn text(self) -> Text {
@@ -21,15 +27,17 @@ Refusal is Shown {
       :already_released(position) => "every position before {position} has been released"
       :broken_promise(promise) => "the writer promised to write nothing before position {promise}"
       :over_capacity(limit) => "the buffer's capacity only has room before position {limit}"
+      :wrong_weight_count => "the block doesn't have one weight for each value"
+      :weight_not_finite => "a weight is infinite or isn't a number"
     }
   }
 }
 
-// What was written at one position. At a hole, the value is none and the count is 0.
-pub data Output<T: Owned + Copy> { position: Int, value: T?, count: Size }
+// What was written at one position. At a hole, the value is none, and the weight and count are 0.
+pub data Output<T: Owned + Copy> { position: Int, value: T?, weight: F64, count: Size }
 
 // What has been written so far at a position that's still in the buffer.
-type Cell<T: Owned + Copy> { value: T? = none, count: Size = 0 }
+type Cell<T: Owned + Copy> { value: T? = none, weight: Total = Total.new(), count: Size = 0 }
 
 pub type Buffer<T: Owned + Copy> {
   // How many positions, from `position` on, may be written.
@@ -74,14 +82,24 @@ pub fn Buffer.open(edit self, from: Int) -> Writer fails Refusal {
 
 // Adds a block whose first value is for position `at`. Where a position already has a value, it
 // gets combine(that value, the block's value). The block is accepted or refused whole.
-pub fn Buffer.write(edit self, writer: Writer, at: Int, values: [T], combine: pure fn(T, T) -> T)
-    fails Refusal {
+pub fn Buffer.write(
+  edit self,
+  writer: Writer,
+  at: Int,
+  values: [T],
+  combine: pure fn(T, T) -> T,
+  weights: Weights = :uniform(1.0),
+) fails Refusal {
   if @refusal(writer, at, values.size) is some(reason) { fail reason }
+  if weights.refusal(values.size) is some(reason) { fail reason }
   if values.is_empty() { return }
 
   offset = at - @position
   while @cells.size < offset + values.size { @cells.push_back(Cell {}) }
-  for index, value in values { @cells[offset + index].add(value, combine) }
+  for index, value in values {
+    @cells[offset + index].add(value, weights.at(index), combine)
+  }
+
   @end = max(@end, at + values.size)
 }
 
@@ -93,8 +111,26 @@ fn Buffer.refusal(self, writer: Writer, at: Int, size: Size) -> Refusal? {
   none
 }
 
-fn Cell.add(edit self, value: T, combine: pure fn(T, T) -> T) {
+fn Weights.refusal(self, size: Size) -> Refusal? {
+  is_finite = match self {
+    :uniform(weight) => weight.is_finite()
+    :per_value(weights) if weights.size != size => return :wrong_weight_count
+    :per_value(weights) => weights.all(weight => weight.is_finite())
+  }
+
+  if is_finite { none } else { :weight_not_finite }
+}
+
+fn Weights.at(self, index: Int) -> F64 {
+  match self {
+    :uniform(weight) => weight
+    :per_value(weights) => weights[index]
+  }
+}
+
+fn Cell.add(edit self, value: T, weight: F64, combine: pure fn(T, T) -> T) {
   @value = if @value is some(so_far) { combine(so_far, value) } else { value }
+  @weight.add(weight)
   @count += 1
 }
 
@@ -148,5 +184,5 @@ pub fn Buffer.peek(self, position: Int) -> Output<T>? {
 }
 
 fn Cell.into_output(take self, position: Int) -> Output<T> {
-  Output { position, value: @value, count: @count }
+  Output { position, value: @value, weight: @weight.rounded(), count: @count }
 }

@@ -41,11 +41,11 @@ test "overlapping blocks are combined and counted" {
   writer = buffer.open(0)
   buffer.write(writer, 1, [1, 2], add)
   buffer.write(writer, 2, [10, 20], add)
-  expect buffer.peek(0) == Output<Int> { position: 0, value: none, count: 0 }
-  expect buffer.peek(1) == Output<Int> { position: 1, value: 1, count: 1 }
-  expect buffer.peek(2) == Output<Int> { position: 2, value: 12, count: 2 }
-  expect buffer.peek(3) == Output<Int> { position: 3, value: 20, count: 1 }
-  expect buffer.peek(4) == Output<Int> { position: 4, value: none, count: 0 }
+  expect buffer.peek(0) == Output<Int> { position: 0, value: none, weight: 0.0, count: 0 }
+  expect buffer.peek(1) == Output<Int> { position: 1, value: 1, weight: 1.0, count: 1 }
+  expect buffer.peek(2) == Output<Int> { position: 2, value: 12, weight: 2.0, count: 2 }
+  expect buffer.peek(3) == Output<Int> { position: 3, value: 20, weight: 1.0, count: 1 }
+  expect buffer.peek(4) == Output<Int> { position: 4, value: none, weight: 0.0, count: 0 }
   expect buffer.peek(-1) is none
 }
 
@@ -110,8 +110,8 @@ test "the slowest writer holds back the release" {
 
   buffer.close(slow)
   expect buffer.release().list() == [
-    Output<Int> { position: 2, value: 11, count: 2 },
-    Output<Int> { position: 3, value: 1, count: 1 },
+    Output<Int> { position: 2, value: 11, weight: 2.0, count: 2 },
+    Output<Int> { position: 3, value: 1, weight: 1.0, count: 1 },
   ]
 }
 
@@ -170,4 +170,29 @@ test "a promise at the far end of Int is released at once" {
   expect released.start == Int.min_value() and released.end == Int.max_value()
   expect released.next()?.value == 1 and released.next()?.count == 0
   expect values_of(buffer.release(5)) == []
+}
+
+test "weights are added up, and leave the values as they are" {
+  var buffer = Buffer<Int>.new(4)
+  writer = buffer.open(0)
+  buffer.write(writer, 0, [1, 2], add, :uniform(0.5))
+  buffer.write(writer, 1, [10, 20], add, :per_value([-0.25, 0.0]))
+  buffer.close(writer)
+  expect buffer.release().list() == [
+    Output<Int> { position: 0, value: 1, weight: 0.5, count: 1 },
+    Output<Int> { position: 1, value: 12, weight: 0.25, count: 2 },
+    Output<Int> { position: 2, value: 20, weight: 0.0, count: 1 },
+  ]
+}
+
+test "a block with bad weights is refused whole" {
+  var buffer = Buffer<Int>.new(4)
+  writer = buffer.open(0)
+  bad = each(0.0 / 0.0, F64.infinity(), -F64.infinity())
+  expect buffer.write(writer, 0, [1, 2], add, :uniform(bad)) fails :weight_not_finite
+  expect buffer.write(writer, 0, [1, 2], add, :per_value([1.0, bad])) fails :weight_not_finite
+  expect buffer.write(writer, 0, [1, 2], add, :per_value([1.0])) fails :wrong_weight_count
+  expect buffer.write(writer, 0, [], add, :per_value([1.0])) fails :wrong_weight_count
+  buffer.close(writer)
+  expect values_of(buffer.release()) == []
 }
