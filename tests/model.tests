@@ -1,0 +1,127 @@
+// Compares the buffer with a plain model, which keeps every contribution and searches them all.
+import math
+import overlap { Buffer, Output, Refusal, Weights, Writer }
+import random
+
+data Contribution { position: Int, value: Text, weight: F64 }
+
+// A writer is an index into promises, where a closed one has none.
+data Model {
+  capacity: Int,
+  position: Int,
+  promises: List<Int?> = [],
+  every_promise: List<Int> = [],
+  contributions: List<Contribution> = [],
+}
+
+fn Model.open(edit self, from: Int) {
+  if from < @position { fail Refusal.already_released(@position) }
+  @promises.push(from)
+  @every_promise.push(from)
+}
+
+fn Model.promise(edit self, writer: Int, position: Int) {
+  promise = @promises[writer] else fail Refusal.closed_writer
+  if position < promise { fail Refusal.broken_promise(promise) }
+  @promises[writer] = position
+  @every_promise.push(position)
+}
+
+fn Model.write(edit self, writer: Int, block: [Contribution]) {
+  promise = @promises[writer] else fail Refusal.closed_writer
+  if block.any(item => item.position < promise) { fail Refusal.broken_promise(promise) }
+  limit = @position + @capacity
+  if block.any(item => item.position >= limit) { fail Refusal.over_capacity(limit) }
+  @contributions.extend(block)
+}
+
+fn Model.is_finished(self, position: Int) -> Bool {
+  is_in_stream = @every_promise.any(promise => promise > position)
+    or @contributions.any(item => item.position >= position)
+
+  is_in_stream and not @promises.any(promise => promise is some(from) and from <= position)
+}
+
+fn Model.output(self, position: Int) -> Output<Text> {
+  items = @contributions.filter(item => item.position == position)
+  Output {
+    position,
+    value: if items.is_empty() { none } else { items.map(item => item.value).join("+") },
+    weight: math.exact_sum(items.map(item => item.weight)),
+    count: items.size,
+  }
+}
+
+fn Model.release(edit self, limit: Size?) -> List<Output<Text>> {
+  var outputs = List<Output<Text>>()
+  while @is_finished(@position) and limit != outputs.size {
+    outputs.push(@output(@position))
+    @position += 1
+  }
+
+  outputs
+}
+
+fn refusal_of(call: fn() fails Refusal) -> Refusal? {
+  call() catch refusal { return refusal }
+  none
+}
+
+// Joining text is neither commutative nor idempotent, so a value shows exactly what went into it.
+// Each position is drawn from just around the buffer, so that many calls are refused and many not.
+test "it agrees with the model, whatever the writers do" (seed: u64) {
+  var rng = random.new(seed)
+  capacity = rng.below(12)
+  start = rng.below(20) - 15
+  var buffer = Buffer<Text>.new(capacity, start), model = Model { capacity, position: start }
+  var writers = [buffer.open(start)].list()
+  model.open(start)
+
+  for step in 0..150 {
+    writer = writers.size - 1 - rng.below(min(writers.size, 3))
+    at = model.position - 1 + rng.below(capacity + 4)
+    match rng.below(12) {
+      0 => {
+        refusal = refusal_of(() => writers.push(buffer.open(at)))
+        expect refusal == refusal_of(() => model.open(at))
+      }
+      1 => {
+        // The oldest open writer closes, or else it would hold back the stream for good.
+        closing = model.promises.find_where(promise => promise is not none) else writer
+        buffer.close(writers[closing])
+        model.promises[closing] = none
+      }
+      2 | 3 => {
+        refusal = refusal_of(() => buffer.promise(writers[writer], at))
+        expect refusal == refusal_of(() => model.promise(writer, at))
+      }
+      4 | 5 => {
+        limit: Size? = if rng.below(2) == 0 { none } else { rng.below(4) }
+        expect buffer.release(limit).list() == model.release(limit)
+      }
+      else => {
+        block = List.filled_by(rng.below(5), index => {
+          Contribution { position: at + index, value: "{step}.{index}", weight: rng.float() - 0.2 }
+        })
+
+        values = block.map(item => item.value)
+        weights = block.map(item => item.weight)
+        refusal = refusal_of(() => {
+          buffer.write(writers[writer], at, values, (a, b) => "{a}+{b}", :per_value(weights))
+        })
+
+        expect refusal == refusal_of(() => model.write(writer, block))
+      }
+    }
+
+    expect buffer.position == model.position
+    expect writers.map(handle => buffer.promise_of(handle)) == model.promises
+    for position in model.position..=model.position + capacity {
+      expect buffer.peek(position) == model.output(position)
+    }
+  }
+
+  for writer in writers { buffer.close(writer) }
+  model.promises.fill(none)
+  expect buffer.release().list() == model.release(none)
+}
