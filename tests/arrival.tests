@@ -1,0 +1,95 @@
+// Arrival order, and the timing of releases, never change the output.
+import overlap { Buffer, Output, Refusal, Writer }
+import random { Rng }
+import tasks
+
+const capacity = 8
+
+data Block { at: Int, values: List<Int>, weights: List<F64> }
+
+fn add(a: Int, b: Int) -> Int { a + b }
+
+// The weights differ so much in size that a plain sum of them would depend on the order.
+fn random_block(edit rng: Rng, at: Int) -> Block {
+  size = rng.below(capacity + 1)
+  values = List.filled_by(size, _ => rng.below(1000))
+  weights = List.filled_by(size, _ => (rng.float() - 0.5) * [1.0, 1e20, 1e-20][rng.below(3)])
+  Block { at, values, weights }
+}
+
+// Writes the blocks in the order given, and releases only at the end.
+fn written_in_order(blocks: [Block]) -> List<Output<Int>> {
+  var buffer = Buffer<Int>.new(1000)
+  writer = buffer.open(0)
+  for block in blocks {
+    buffer.write(writer, block.at, block.values, add, :per_value(block.weights))
+  }
+
+  buffer.close(writer)
+  buffer.release().list()
+}
+
+test "shuffling the blocks doesn't change the output" (seed: u64) {
+  var rng = random.new(seed)
+  var blocks = List.filled_by(20, index => random_block(edit rng, index % 6))
+  expected = written_in_order(blocks)
+  rng.shuffle(edit blocks)
+  expect written_in_order(blocks) == expected
+}
+
+shared port SharedMixer = Mixer { open, offer, finish, outputs_so_far }
+
+type Mixer { buffer: Buffer<Int>, outputs: List<Output<Int>> = [] }
+
+fn Mixer.open(edit self) -> Writer {
+  @buffer.open(0) catch _ { panic("nothing is released yet") }
+}
+
+// Returns false if there's no room until a slower writer has moved on.
+fn Mixer.offer(edit self, writer: Writer, block: Block) -> Bool {
+  @buffer.promise(writer, block.at) catch e { panic("{e}") }
+  @outputs.append(@buffer.release().list())
+  @buffer.write(writer, block.at, block.values, add, :per_value(block.weights)) catch e {
+    return if e is :over_capacity(_) { false } else { panic("{e}") }
+  }
+
+  true
+}
+
+fn Mixer.finish(edit self, writer: Writer) {
+  @buffer.close(writer)
+  @outputs.append(@buffer.release().list())
+}
+
+fn Mixer.outputs_so_far(self) -> List<Output<Int>> { @outputs }
+
+test "tasks that race through a small buffer get the output of a single writer" (seed: u64)
+    with SharedMixer = Mixer { buffer: Buffer.new(capacity) } {
+  var rng = random.new(seed)
+  plans = List.filled_by(4, _ => {
+    var at = 0
+    List.filled_by(8, _ => {
+      at += rng.below(7)
+      (random_block(edit rng, at), Duration.from_ms(1 + rng.below(20)))
+    })
+  })
+
+  writers = plans.map(_ => SharedMixer.open())
+  _ = tasks.map_index(plans.size, index => {
+    for (block, delay) in plans[index] {
+      _ = tasks.sleep(delay)
+      while not SharedMixer.offer(writers[index], block) { _ = tasks.sleep(delay) }
+    }
+
+    SharedMixer.finish(writers[index])
+  })
+
+  // An empty last block is promised here, and so may add holes at the end.
+  blocks = plans.flatten().map(((block, _)) => block)
+  var expected = written_in_order(blocks)
+  for position in expected.size..(blocks.map(block => block.at).max() else 0) {
+    expected.push(Output { position, value: none, weight: 0.0, count: 0 })
+  }
+
+  expect SharedMixer.outputs_so_far() == expected
+}
