@@ -50,6 +50,12 @@ pub type Buffer<T: Owned + Copy> {
   // The first cell is for `position`. They only reach as far as something has been written.
   cells: Deque<Cell<T>>,
 }
+  claim @cells.size <= @capacity and @position + @cells.size <= @end
+
+  // No open writer can add to a position that has been released.
+  claim every writer: Writer {
+    if @writers.promise_of(writer) is some(promise) { @position <= promise <= @end }
+  }
 
 // A run of released positions, from `start` up to but not including `end`. Loop over it with `for`.
 // The holes after the last value aren't stored, so a promise far in the future costs no memory.
@@ -70,11 +76,22 @@ pub Released<T> is Iterator {
 
 // The stream begins at `start`, which may be negative.
 pub fn Buffer.new(capacity: Size, start: Int = 0) -> Buffer<T> {
+  claim result.position == start and result.capacity == capacity
+
   Buffer { capacity, position: start, end: start, writers: Writers.new(), cells: Deque() }
 }
 
 // Opens a writer that promises to write nothing before `from`.
 pub fn Buffer.open(edit self, from: Int) -> Writer fails Refusal {
+  claim fails == (from < old @position)
+  claim if fails { identical(self, old self) }
+  claim if succeeds {
+    (old self).promise_of(result) is none and @promise_of(result) == from
+  }
+
+  claim if succeeds { @writers.has_same_others(old @writers, result) }
+  claim identical(self, Buffer { ..old self, end: @end, writers: @writers })
+
   if from < @position { fail :already_released(@position) }
   @end = max(@end, from)
   @writers.open(from)
@@ -137,6 +154,11 @@ fn Cell.add(edit self, value: T, weight: F64, combine: pure fn(T, T) -> T) {
 // Promises that the writer will write nothing more before `position`. A promise can be repeated,
 // but not taken back.
 pub fn Buffer.promise(edit self, writer: Writer, position: Int) fails Refusal {
+  claim succeeds == ((old self).promise_of(writer) is some(earlier) and earlier <= position)
+  claim if succeeds { @promise_of(writer) == position } else { identical(self, old self) }
+  claim @writers.has_same_others(old @writers, writer)
+  claim identical(self, Buffer { ..old self, end: @end, writers: @writers })
+
   promise = @promise_of(writer) else fail :closed_writer
   if position < promise { fail :broken_promise(promise) }
   @end = max(@end, position)
@@ -144,10 +166,23 @@ pub fn Buffer.promise(edit self, writer: Writer, position: Int) fails Refusal {
 }
 
 // Ends a writer, and keeps what it wrote. Closing it again does nothing.
-pub fn Buffer.close(edit self, writer: Writer) { @writers.close(writer) }
+pub fn Buffer.close(edit self, writer: Writer) {
+  claim @promise_of(writer) is none and @writers.has_same_others(old @writers, writer)
+  claim identical(self, Buffer { ..old self, writers: @writers })
+
+  @writers.close(writer)
+}
 
 // Takes the finished positions out of the buffer: all of them, or the first `limit`.
 pub fn Buffer.release(edit self, limit: Size? = none) -> Released<T> {
+  claim result.start == old @position and result.start <= result.end and @position == result.end
+  claim result.end == match limit {
+    some(most) => min((old self).finished_before(), result.start + most)
+    none => (old self).finished_before()
+  }
+
+  claim identical(self, Buffer { ..old self, position: @position, cells: @cells })
+
   start = @position
   var end = @finished_before()
   if limit is some(most) and i128(start) + most < end { end = start + most }
@@ -168,7 +203,19 @@ pub fn Buffer.promise_of(self, writer: Writer) -> Int? { @writers.promise_of(wri
 
 // Every position before this one is finished. It's the earliest promise of an open writer, or if
 // none is open, the furthest that anyone wrote or promised.
-pub fn Buffer.finished_before(self) -> Int { @writers.earliest_promise() else @end }
+pub fn Buffer.finished_before(self) -> Int {
+  claim every writer: Writer {
+    if @promise_of(writer) is some(promise) { result <= promise }
+  }
+
+  claim if any writer: Writer { @promise_of(writer) is not none } {
+    any writer: Writer { @promise_of(writer) == result }
+  } else {
+    result == @end
+  }
+
+  @writers.earliest_promise() else @end
+}
 
 // A block has to fit before this position, which moves on as positions are released.
 pub fn Buffer.room_before(self) -> Int {

@@ -10,8 +10,13 @@ Writer is Equal
 
 // by_promise has the same (promise, id) pairs as promises, with the earliest promise first.
 pub type Writers { promises: Map<Int, Int>, by_promise: SortedMap<(Int, Int), ()>, next_id: Int }
+  claim @by_promise.is_valid()
+  claim every id, promise in @promises { id < @next_id and @by_promise.has((promise, id)) }
+  claim every entry in @by_promise.entries() { @promises.get(entry.key.1) == entry.key.0 }
 
 pub fn Writers.new() -> Writers {
+  claim every writer: Writer { result.promise_of(writer) is none }
+
   Writers { promises: Map(), by_promise: SortedMap.new(), next_id: 0 }
 }
 
@@ -19,10 +24,25 @@ pub fn Writers.new() -> Writers {
 pub fn Writers.promise_of(self, writer: Writer) -> Int? { @promises.get(writer.id) }
 
 // Returns none if no writer is open.
-pub fn Writers.earliest_promise(self) -> Int? { (try @by_promise.first()).key.0 }
+pub fn Writers.earliest_promise(self) -> Int? {
+  claim every writer: Writer {
+    if @promise_of(writer) is some(promise) { result is some(earliest) and earliest <= promise }
+  }
+
+  claim if result is some(earliest) {
+    any writer: Writer { @promise_of(writer) == earliest }
+  }
+
+  (promise, id) = (try @by_promise.first()).key
+  prove @promise_of(Writer { id }) == promise
+  promise
+}
 
 // An id is never used again, so a closed writer can't be mistaken for a later one.
 pub fn Writers.open(edit self, promise: Int) -> Writer {
+  claim (old self).promise_of(result) is none and @promise_of(result) == promise
+  claim @has_same_others(old self, result)
+
   id = @next_id
   @next_id += 1
   @promises[id] = promise
@@ -32,6 +52,7 @@ pub fn Writers.open(edit self, promise: Int) -> Writer {
 
 pub fn Writers.set_promise(edit self, writer: Writer, promise: Int) {
   require @promise_of(writer) is not none
+  claim @promise_of(writer) == promise and @has_same_others(old self, writer)
 
   earlier = replace(edit @promises[writer.id], promise)
   _ = @by_promise.remove((earlier, writer.id))
@@ -39,7 +60,16 @@ pub fn Writers.set_promise(edit self, writer: Writer, promise: Int) {
 }
 
 pub fn Writers.close(edit self, writer: Writer) {
+  claim @promise_of(writer) is none and @has_same_others(old self, writer)
+
   if @promises.swap_remove(writer.id) is some(promise) {
     _ = @by_promise.remove((promise, writer.id))
+  }
+}
+
+// Whether every writer but this one is as it was before.
+pub spec fn Writers.has_same_others(self, before: Writers, writer: Writer) -> Bool {
+  every other: Writer {
+    other == writer or @promise_of(other) == before.promise_of(other)
   }
 }
