@@ -64,9 +64,23 @@ pub type Released<T: Owned + Copy> {
   pub readonly end: Int,
   cells: Deque<Cell<T>>,
 }
+  claim @start + @cells.size <= @end
 
 pub Released<T> is Iterator {
   fn next(edit self) -> Output<T>? {
+    claim (result is none) == (old @start == @end) and @end == old @end
+    claim if result is some(output) {
+      output.position == old @start
+        and @start == old @start + 1
+        and output.shows((old self).cell(output.position))
+    } else {
+      identical(self, old self)
+    }
+
+    claim every position: Int {
+      if position >= @start { identical(@cell(position), (old self).cell(position)) }
+    }
+
     if @start == @end { return none }
     cell = @cells.pop_front() else Cell {}
     @start += 1
@@ -77,6 +91,7 @@ pub Released<T> is Iterator {
 // The stream begins at `start`, which may be negative.
 pub fn Buffer.new(capacity: Size, start: Int = 0) -> Buffer<T> {
   claim result.position == start and result.capacity == capacity
+  claim every position: Int { result.cell(position).is_hole() }
 
   Buffer { capacity, position: start, end: start, writers: Writers.new(), cells: Deque() }
 }
@@ -107,6 +122,24 @@ pub fn Buffer.write(
   combine: pure fn(T, T) -> T,
   weights: Weights = :uniform(1.0),
 ) fails Refusal {
+  spec is_allowed = (old self).promise_of(writer) is some(promise)
+    and every index in 0..values.size {
+      promise <= at + index < min(old @position + old @capacity, Int.max_value())
+    }
+
+  claim succeeds == (is_allowed and weights.suit(values.size))
+  claim if fails { identical(self, old self) }
+  claim identical(self, Buffer { ..old self, end: @end, cells: @cells })
+  claim if succeeds {
+    every position: Int {
+      if at <= position < at + values.size {
+        @cell(position).has_added((old self).cell(position), values[position - at], combine)
+      } else {
+        identical(@cell(position), (old self).cell(position))
+      }
+    }
+  }
+
   if @refusal(writer, at, values.size) is some(reason) { fail reason }
   if weights.refusal(values.size) is some(reason) { fail reason }
   if values.is_empty() { return }
@@ -183,6 +216,12 @@ pub fn Buffer.release(edit self, limit: Size? = none) -> Released<T> {
 
   claim identical(self, Buffer { ..old self, position: @position, cells: @cells })
 
+  // What was written at a position either goes out with it, or stays as it was.
+  claim every position: Int {
+    after = if position < @position { result.cell(position) } else { @cell(position) }
+    identical(after, (old self).cell(position))
+  }
+
   start = @position
   var end = @finished_before()
   if limit is some(most) and i128(start) + most < end { end = start + most }
@@ -190,7 +229,12 @@ pub fn Buffer.release(edit self, limit: Size? = none) -> Released<T> {
   stored = min(end, start + @cells.size) - start
   var cells = Deque<Cell<T>>()
   cells.reserve(stored)
-  for _ in 0..stored {
+  spec before = @cells
+  for moved in 0..stored {
+    invariant cells.size == moved and @cells.size == before.size - moved
+    invariant every index in 0..moved { identical(cells[index], before[index]) }
+    invariant every index in 0..@cells.size { identical(@cells[index], before[moved + index]) }
+
     cells.push_back(@cells.pop_front() else panic("the cells were counted"))
   }
 
@@ -224,6 +268,11 @@ pub fn Buffer.room_before(self) -> Int {
 
 // Returns what has been written so far at a position, or none if it has been released.
 pub fn Buffer.peek(self, position: Int) -> Output<T>? {
+  claim (result is none) == (position < @position)
+  claim if result is some(output) {
+    output.position == position and output.shows(@cell(position))
+  }
+
   if position < @position { return none }
   is_stored = position < @position + @cells.size
   cell: Cell<T> = if is_stored { @cells[position - @position] } else { Cell {} }
@@ -232,4 +281,33 @@ pub fn Buffer.peek(self, position: Int) -> Output<T>? {
 
 fn Cell.into_output(take self, position: Int) -> Output<T> {
   Output { position, value: @value, weight: @weight.rounded(), count: @count }
+}
+
+// The claims above are written in terms of these definitions, which are never compiled.
+
+spec fn Buffer.cell(self, position: Int) -> Cell<T> { cell_at(@cells, position - @position) }
+
+spec fn Released.cell(self, position: Int) -> Cell<T> { cell_at(@cells, position - @start) }
+
+spec fn cell_at<T: Owned + Copy>(cells: Deque<Cell<T>>, index: Int) -> Cell<T> {
+  if 0 <= index < cells.size { cells[index] } else { Cell {} }
+}
+
+spec fn Cell.is_hole(self) -> Bool { @value is none and @count == 0 }
+
+// Whether this is the earlier cell with exactly one more value. It says nothing of the weight.
+spec fn Cell.has_added(self, before: Cell<T>, value: T, combine: fn(T, T) -> T) -> Bool {
+  combined = if before.value is some(so_far) { combine(so_far, value) } else { value }
+  identical(@value, some(combined)) and @count == before.count + 1
+}
+
+spec fn Output.shows(self, cell: Cell<T>) -> Bool {
+  identical(@value, cell.value) and @count == cell.count
+}
+
+spec fn Weights.suit(self, size: Int) -> Bool {
+  match self {
+    :uniform(weight) => weight.is_finite()
+    :per_value(weights) => weights.size == size and every weight in weights { weight.is_finite() }
+  }
 }
