@@ -12,3 +12,14 @@
 4. A block that breaks its writer's promise or exceeds the capacity is refused, and leaves no trace.
 5. A block that keeps the rules is accepted.
 6. With an associative, commutative combiner, arrival order never changes the output, down to the last bit of its weight.
+
+## Other rules
+- The count is of blocks, so a writer that covers a position twice counts twice. A value with a weight of 0 still counts.
+- A weight may be negative, as some windows' are. One that's infinite or NaN refuses the block, and so does a list of weights whose size isn't the block's. A total beyond the range of F64 is an infinity.
+- An empty block from an open writer is accepted at any position, and changes nothing.
+- A promise may be repeated, and may lie beyond the capacity. One that moves backward is refused.
+- Opening a writer counts as a promise, so the positions before it are part of the stream, and are released as holes if nobody writes them.
+- A writer may open at a position that's finished but not yet released, which then waits for it.
+- Closing a writer twice does nothing. Its writes and promises are refused once it's closed.
+- A block with several faults is refused for the first of these: a closed writer, a broken promise, the capacity, the number of weights, a weight that isn't finite.
+- A position is any Int, but the largest Int can't be written or released.

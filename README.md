@@ -1,3 +1,74 @@
 # overlap
 
-A sliding buffer that combines overlapping blocks written at future positions, and releases each position once no open writer can add to it.
+A sliding buffer that combines overlapping blocks written at future positions, and releases each position once no open writer can add to it. It's for audio mixing, windowed filtering, demand projections, and anything else that adds overlapping blocks into one stream.
+
+Add it to a project with `stet add PATH/TO/overlap local/overlap`, and then:
+
+```stet
+import local/overlap { Buffer }
+
+fn main() {
+  var mix = Buffer<F64>.new(capacity: 1024)
+
+  // Open both writers before the first release, so that it waits for both.
+  voice = mix.open(from: 0)
+  drums = mix.open(from: 0)
+
+  mix.write(voice, 0, [1.0, 1.0, 1.0], (a, b) => a + b)
+  mix.write(drums, 1, [3.0, 3.0], (a, b) => a + b)
+  mix.promise(voice, 3)  // The voice will write nothing more before position 3.
+  mix.promise(drums, 2)
+
+  // Only positions 0 and 1 are finished, so this prints "0: 1" and "1: 2".
+  for output in mix.release() {
+    sum = output.value else continue  // A hole has no value.
+    Console.print("{output.position}: {sum / output.weight}")
+  }
+
+  mix.close(voice)
+  mix.close(drums)
+  for output in mix.release() { Console.print("{output.position}: {output.count} contributors") }
+}
+```
+
+demo/main.stet is a longer example, with weights, a hole and refusals.
+
+## Calls
+
+| Call | What it does |
+|-|-|
+| `Buffer<T>.new(capacity, start = 0)` | Makes a buffer for values of any type that can be copied. Blocks may cover the next `capacity` positions to be released. |
+| `open(from)` | Returns a writer, which promises to write nothing before `from`. It's refused if `from` has been released. |
+| `write(writer, at, values, combine, weights = :uniform(1.0))` | Adds a block, or refuses it whole. Where it overlaps, the value becomes `combine(earlier, new)`. For a window, pass `:per_value(window)`. |
+| `promise(writer, position)` | Moves the writer's promise forward. Writing doesn't move it. |
+| `close(writer)` | Ends the writer, and keeps what it wrote. |
+| `release(limit = none)` | Takes out the finished positions, or the first `limit` of them. Loop over the result, or call `.list()` on it. Each output has a `position`, an optional `value`, a total `weight` and a `count`. |
+| `peek(position)` | Returns what an unreleased position has so far. |
+| `position`, `finished_before()`, `room_before()` | The next position to be released, the first that isn't finished, and the first that doesn't fit. |
+| `promise_of(writer)` | Returns the writer's promise, or none if it's closed. |
+
+A refused call fails with a `Refusal`, and changes nothing. After `:over_capacity`, release and try again. You may first have to move this writer's promise, or wait for a slower writer.
+
+- **Weights don't scale values.** For a weighted mean, write each value times its weight, and divide the output's value by its weight.
+- **Weights are added exactly,** and rounded once, so their total doesn't depend on arrival order. But `a + b` on floats isn't quite associative, so the last bits of such a *value* can. Use integers if they mustn't.
+- **A writer that neither promises nor closes holds back the stream.** Use a writer only with the buffer that opened it, since another buffer would take it for one of its own.
+- **A release is final,** even if you leave its loop early. Pass a `limit` to take less.
+
+## Cost
+A write takes time in proportion to its block, and to any gap that it leaves after the furthest block so far. Opening, promising and closing take time logarithmic in the number of writers. Memory is only allocated as far ahead as blocks have been written, at about 50 bytes a position for numbers. A position whose weights span more than some 100 bits takes 550 bytes more.
+
+bench/main.stet overlaps an hour of 48 kHz sound, four windows deep, in 5 to 6 seconds and under 15 MB. That's about 8 ns a value. Build it with `stet build bench/main.stet -o tmp/bench`.
+
+## What's proved
+- Each position is released once, in order, with none skipped, and only after every open writer has moved past it. A release with no limit takes all that's finished.
+- A block is accepted exactly when its writer is open, it keeps the promise, it fits the capacity and its weights are valid. A refused block changes nothing.
+- An accepted block combines each of its values into the right position once, adds one to that position's count, and leaves the other positions alone. An output has the value and count that its position had.
+- Swapping two consecutive writes changes no value, no count and neither one's acceptance, when the combiner is a wrapping sum or the maximum of Ints.
+
+The proofs are checked for the number types and combiners that this package's own programs use, and cover calls that return. A combiner that panics can leave a block partly written.
+
+## What's only tested
+- The total weights, against an exact sum.
+- Which reason a refusal gives, and how far the stream reaches once every writer has closed.
+- That the whole output is the same for any order of many blocks, and for tasks that race through one buffer.
+- Values that aren't numbers: a buffer of texts is compared with a plain model, over random calls.

@@ -57,8 +57,9 @@ pub type Buffer<T: Owned + Copy> {
     if @writers.promise_of(writer) is some(promise) { @position <= promise <= @end }
   }
 
-// A run of released positions, from `start` up to but not including `end`. Loop over it with `for`.
-// The holes after the last value aren't stored, so a promise far in the future costs no memory.
+// A run of released positions, from `start` up to but not including `end`. Loop over it with `for`,
+// or call `next`, which advances `start`. The holes after the last value aren't stored, so a
+// promise far in the future costs no memory.
 pub type Released<T: Owned + Copy> {
   pub readonly start: Int,
   pub readonly end: Int,
