@@ -100,6 +100,7 @@ pub fn Buffer.new(capacity: Size, start: Int = 0) -> Buffer<T> {
 // Opens a writer that promises to write nothing before `from`.
 pub fn Buffer.open(edit self, from: Int) -> Writer fails Refusal {
   claim fails == (from < old @position)
+  claim if fails reason { reason is :already_released(next) and next == old @position }
   claim if fails { identical(self, old self) }
   claim if succeeds {
     (old self).promise_of(result) is none and @promise_of(result) == from
@@ -129,6 +130,10 @@ pub fn Buffer.write(
     }
 
   claim succeeds == (is_allowed and weights.suit(values.size))
+  claim if fails reason {
+    reason == (old self).first_fault(writer, at, values.size, weights)
+  }
+
   claim if fails { identical(self, old self) }
   claim identical(self, Buffer { ..old self, end: @end, cells: @cells })
   claim if succeeds {
@@ -189,6 +194,13 @@ fn Cell.add(edit self, value: T, weight: F64, combine: pure fn(T, T) -> T) {
 // but not taken back.
 pub fn Buffer.promise(edit self, writer: Writer, position: Int) fails Refusal {
   claim succeeds == ((old self).promise_of(writer) is some(earlier) and earlier <= position)
+  claim if fails reason {
+    match (old self).promise_of(writer) {
+      some(earlier) => reason == :broken_promise(earlier)
+      none => reason == :closed_writer
+    }
+  }
+
   claim if succeeds { @promise_of(writer) == position } else { identical(self, old self) }
   claim @writers.has_same_others(old @writers, writer)
   claim identical(self, Buffer { ..old self, end: @end, writers: @writers })
@@ -264,6 +276,8 @@ pub fn Buffer.finished_before(self) -> Int {
 
 // A block has to fit before this position, which moves on as positions are released.
 pub fn Buffer.room_before(self) -> Int {
+  claim result == min(@position + @capacity, Int.max_value())
+
   @position.checked_add(@capacity) else Int.max_value()  // There are no positions past that.
 }
 
@@ -304,6 +318,15 @@ spec fn Cell.has_added(self, before: Cell<T>, value: T, combine: fn(T, T) -> T) 
 
 spec fn Output.shows(self, cell: Cell<T>) -> Bool {
   identical(@value, cell.value) and @count == cell.count
+}
+
+// Why a refused block is refused. If it has several faults, that's the first one here.
+spec fn Buffer.first_fault(self, writer: Writer, at: Int, size: Int, weights: Weights) -> Refusal {
+  promise = @promise_of(writer) else return :closed_writer
+  if size > 0 and at < promise { return :broken_promise(promise) }
+  if size > 0 and at + size > @room_before() { return :over_capacity(@room_before()) }
+  if weights is :per_value(list) and list.size != size { return :wrong_weight_count }
+  :weight_not_finite
 }
 
 spec fn Weights.suit(self, size: Int) -> Bool {

@@ -196,3 +196,18 @@ test "a block with bad weights is refused whole" {
   buffer.close(writer)
   expect values_of(buffer.release()) == []
 }
+
+// The block starts with every fault, and loses one at each step.
+test "a block with several faults is refused for the first of them" {
+  var buffer = Buffer<Int>.new(4)
+  closed = buffer.open(2)
+  buffer.close(closed)
+  writer = buffer.open(2)
+  nan = 0.0 / 0.0
+  expect buffer.write(closed, 1, [1, 2, 3, 4], add, :per_value([nan])) fails :closed_writer
+  expect buffer.write(writer, 1, [1, 2, 3, 4], add, :per_value([nan])) fails :broken_promise(2)
+  expect buffer.write(writer, 2, [1, 2, 3, 4], add, :per_value([nan])) fails :over_capacity(4)
+  expect buffer.write(writer, 2, [1, 2], add, :per_value([nan])) fails :wrong_weight_count
+  expect buffer.write(writer, 2, [1], add, :per_value([nan])) fails :weight_not_finite
+  expect buffer.write(writer, 2, [1], add, :per_value([1.0])) succeeds
+}

@@ -27,11 +27,13 @@ fn Model.promise(edit self, writer: Int, position: Int) {
   @every_promise.push(position)
 }
 
-fn Model.write(edit self, writer: Int, block: [Contribution]) {
+fn Model.write(edit self, writer: Int, block: [Contribution], weight_count: Int) {
   promise = @promises[writer] else fail Refusal.closed_writer
   if block.any(item => item.position < promise) { fail Refusal.broken_promise(promise) }
   limit = @position + @capacity
   if block.any(item => item.position >= limit) { fail Refusal.over_capacity(limit) }
+  if weight_count != block.size { fail Refusal.wrong_weight_count }
+  if block.any(item => not item.weight.is_finite()) { fail Refusal.weight_not_finite }
   @contributions.extend(block)
 }
 
@@ -101,16 +103,18 @@ test "it agrees with the model, whatever the writers do" (seed: u64) {
       }
       else => {
         block = List.filled_by(rng.below(5), index => {
-          Contribution { position: at + index, value: "{step}.{index}", weight: rng.float() - 0.2 }
+          weight = if rng.below(30) == 0 { F64.infinity() } else { rng.float() - 0.2 }
+          Contribution { position: at + index, value: "{step}.{index}", weight }
         })
 
         values = block.map(item => item.value)
-        weights = block.map(item => item.weight)
+        var weights = block.map(item => item.weight)
+        if rng.below(12) == 0 { weights.push(1.0) }
         refusal = refusal_of(() => {
           buffer.write(writers[writer], at, values, (a, b) => "{a}+{b}", :per_value(weights))
         })
 
-        expect refusal == refusal_of(() => model.write(writer, block))
+        expect refusal == refusal_of(() => model.write(writer, block, weights.size))
       }
     }
 
