@@ -44,7 +44,7 @@ pub type Buffer<T: Owned + Copy> {
   pub readonly capacity: Size,
   // The next position to be released.
   pub readonly position: Int,
-  // The stream is known to reach this far, since a block ended here or a writer promised it.
+  // The stream is known to reach this far: the furthest of its start, a block's end and a promise.
   end: Int,
   writers: Writers,
   // The first cell is for `position`. They only reach as far as something has been written.
@@ -92,6 +92,8 @@ pub Released<T> is Iterator {
 // The stream begins at `start`, which may be negative.
 pub fn Buffer.new(capacity: Size, start: Int = 0) -> Buffer<T> {
   claim result.position == start and result.capacity == capacity
+  claim result.end == start
+  claim every writer: Writer { result.promise_of(writer) is none }
   claim every position: Int { result.cell(position).is_hole() }
 
   Buffer { capacity, position: start, end: start, writers: Writers.new(), cells: Deque() }
@@ -107,6 +109,7 @@ pub fn Buffer.open(edit self, from: Int) -> Writer fails Refusal {
   }
 
   claim if succeeds { @writers.has_same_others(old @writers, result) }
+  claim if succeeds { @end == max(old @end, from) }
   claim identical(self, Buffer { ..old self, end: @end, writers: @writers })
 
   if from < @position { fail :already_released(@position) }
@@ -135,6 +138,8 @@ pub fn Buffer.write(
   }
 
   claim if fails { identical(self, old self) }
+  claim @end
+    == if succeeds and values.size > 0 { max(old @end, at + values.size) } else { old @end }
   claim identical(self, Buffer { ..old self, end: @end, cells: @cells })
   claim if succeeds {
     every position: Int {
@@ -203,6 +208,7 @@ pub fn Buffer.promise(edit self, writer: Writer, position: Int) fails Refusal {
 
   claim if succeeds { @promise_of(writer) == position } else { identical(self, old self) }
   claim @writers.has_same_others(old @writers, writer)
+  claim if succeeds { @end == max(old @end, position) }
   claim identical(self, Buffer { ..old self, end: @end, writers: @writers })
 
   promise = @promise_of(writer) else fail :closed_writer
@@ -225,6 +231,13 @@ pub fn Buffer.release(edit self, limit: Size? = none) -> Released<T> {
   claim result.end == match limit {
     some(most) => min((old self).finished_before(), result.start + most)
     none => (old self).finished_before()
+  }
+
+  // Nothing goes out that an open writer could add to, or that's past all that anyone wrote or
+  // promised.
+  claim result.end <= old @end
+  claim every writer: Writer {
+    if (old self).promise_of(writer) is some(promise) { result.end <= promise }
   }
 
   claim identical(self, Buffer { ..old self, position: @position, cells: @cells })

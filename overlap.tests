@@ -211,3 +211,23 @@ test "a block with several faults is refused for the first of them" {
   expect buffer.write(writer, 2, [1], add, :per_value([nan])) fails :weight_not_finite
   expect buffer.write(writer, 2, [1], add, :per_value([1.0])) succeeds
 }
+
+test "a new buffer has nothing to release" {
+  start = each(Int.min_value(), -3, 0, 5, Int.max_value())
+  var buffer = Buffer<Int>.new(4, start)
+  expect buffer.finished_before() == start
+  expect values_of(buffer.release()) == [] and buffer.position == start
+}
+
+test "the stream ends at the furthest opening, block or promise, and no refused call moves it" {
+  (opened, written, promised) = (each(1, 6), each(2, 5), each(3, 4))
+  var buffer = Buffer<Int>.new(8)
+  writer = buffer.open(0)
+  buffer.close(buffer.open(opened))
+  buffer.write(writer, written - 1, [1], add)
+  buffer.promise(writer, promised)
+  expect buffer.write(writer, 8, [1], add) fails :over_capacity(8)
+  buffer.close(writer)
+  expect buffer.promise(writer, 9) fails :closed_writer
+  expect values_of(buffer.release()).size == max(opened, max(written, promised))
+}
