@@ -144,7 +144,12 @@ pub fn Buffer.write(
   claim if succeeds {
     every position: Int {
       if at <= position < at + values.size {
-        @cell(position).has_added((old self).cell(position), values[position - at], combine)
+        @cell(position).has_added(
+          (old self).cell(position),
+          values[position - at],
+          weights.of(position - at),
+          combine,
+        )
       } else {
         identical(@cell(position), (old self).cell(position))
       }
@@ -156,8 +161,29 @@ pub fn Buffer.write(
   if values.is_empty() { return }
 
   offset = at - @position
-  while @cells.size < offset + values.size { @cells.push_back(Cell {}) }
+  while @cells.size < offset + values.size {
+    invariant @cells.size >= (old @cells).size
+    invariant every slot in 0..@cells.size { identical(@cells[slot], cell_at(old @cells, slot)) }
+
+    @cells.push_back(Cell {})
+  }
+
+  spec grown = @cells.size
   for index, value in values {
+    invariant @cells.size == grown
+    invariant every slot in 0..grown {
+      if offset <= slot < offset + index {
+        @cells[slot].has_added(
+          cell_at(old @cells, slot),
+          values[slot - offset],
+          weights.of(slot - offset),
+          combine,
+        )
+      } else {
+        identical(@cells[slot], cell_at(old @cells, slot))
+      }
+    }
+
     @cells[offset + index].add(value, weights.at(index), combine)
   }
 
@@ -183,6 +209,8 @@ fn Weights.refusal(self, size: Size) -> Refusal? {
 }
 
 fn Weights.at(self, index: Int) -> F64 {
+  claim identical(result, @of(index))
+
   match self {
     :uniform(weight) => weight
     :per_value(weights) => weights[index]
@@ -190,6 +218,8 @@ fn Weights.at(self, index: Int) -> F64 {
 }
 
 fn Cell.add(edit self, value: T, weight: F64, combine: pure fn(T, T) -> T) {
+  claim @has_added(old self, value, weight, combine)
+
   @value = if @value is some(so_far) { combine(so_far, value) } else { value }
   @weight.add(weight)
   @count += 1
@@ -321,16 +351,30 @@ spec fn cell_at<T: Owned + Copy>(cells: Deque<Cell<T>>, index: Int) -> Cell<T> {
   if 0 <= index < cells.size { cells[index] } else { Cell {} }
 }
 
-spec fn Cell.is_hole(self) -> Bool { @value is none and @count == 0 }
+spec fn Cell.is_hole(self) -> Bool {
+  @value is none and identical(@weight, Total.new()) and @count == 0
+}
 
-// Whether this is the earlier cell with exactly one more value. It says nothing of the weight.
-spec fn Cell.has_added(self, before: Cell<T>, value: T, combine: fn(T, T) -> T) -> Bool {
+// Whether this is the earlier cell with exactly one more value and its weight.
+spec fn Cell.has_added(
+  self,
+  before: Cell<T>,
+  value: T,
+  weight: F64,
+  combine: fn(T, T) -> T,
+) -> Bool {
+  opaque
   combined = if before.value is some(so_far) { combine(so_far, value) } else { value }
-  identical(@value, some(combined)) and @count == before.count + 1
+  identical(@value, some(combined))
+    and identical(@weight, before.weight.plus(weight))
+    and @count == before.count + 1
 }
 
 spec fn Output.shows(self, cell: Cell<T>) -> Bool {
-  identical(@value, cell.value) and @count == cell.count
+  identical(@value, cell.value)
+    and identical(@weight, cell.weight.rounded())
+    and @count == cell.count
+    and if cell.is_hole() { identical(@weight, 0.0) }
 }
 
 // Why a refused block is refused. If it has several faults, that's the first one here.
@@ -340,6 +384,14 @@ spec fn Buffer.first_fault(self, writer: Writer, at: Int, size: Int, weights: We
   if size > 0 and at + size > @room_before() { return :over_capacity(@room_before()) }
   if weights is :per_value(list) and list.size != size { return :wrong_weight_count }
   :weight_not_finite
+}
+
+// The weight that goes with the block's value at this index.
+spec fn Weights.of(self, index: Int) -> F64 {
+  match self {
+    :uniform(weight) => weight
+    :per_value(weights) => weights.get(index) else 0.0
+  }
 }
 
 spec fn Weights.suit(self, size: Int) -> Bool {

@@ -231,3 +231,18 @@ test "the stream ends at the furthest opening, block or promise, and no refused 
   expect buffer.promise(writer, 9) fails :closed_writer
   expect values_of(buffer.release()).size == max(opened, max(written, promised))
 }
+
+test "a position's weight is exact, and infinite only while its true total is out of range" {
+  var buffer = Buffer<Int>.new(2)
+  writer = buffer.open(0)
+  most = F64.max_value()
+  for weights in [[1e200, most], [1.0, most], [1e-200, 0.0]] {
+    buffer.write(writer, 0, [1, 1], add, :per_value(weights))
+  }
+
+  expect buffer.peek(1)?.weight == F64.infinity()
+  buffer.write(writer, 0, [1, 1], add, :per_value([-1e200, -most]))
+  buffer.write(writer, 0, [1], add, :uniform(-1.0))
+  buffer.close(writer)
+  expect buffer.release().map(output => output.weight) == [1e-200, most]
+}

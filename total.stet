@@ -23,6 +23,13 @@ pub inline fn Total.add(edit self, number: F64) {
   }
 }
 
+// What `add` makes of this total. It's here for claims, which can't make a call that edits.
+pub fn Total.plus(self, number: F64) -> Total {
+  var total = copy self
+  total.add(number)
+  total
+}
+
 fn Total.add_to_overflow(edit self, number: F64) {
   if @overflow is none { @overflow = Box.of(ExactSum.new()) }
   if edit @overflow is some(sum) { sum.add(number) }

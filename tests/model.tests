@@ -64,6 +64,12 @@ fn Model.release(edit self, limit: Size?) -> List<Output<Text>> {
   outputs
 }
 
+// Most are near 1, some are too large or too small to add to those exactly, and a few are refused.
+fn random_weight(edit rng: random.Rng) -> F64 {
+  if rng.below(30) == 0 { return F64.infinity() }
+  (rng.float() - 0.2) * [1.0, 1.0, 1.0, 1e40, 1e-40][rng.below(5)]
+}
+
 fn refusal_of(call: fn() fails Refusal) -> Refusal? {
   call() catch refusal { return refusal }
   none
@@ -103,8 +109,11 @@ test "it agrees with the model, whatever the writers do" (seed: u64) {
       }
       else => {
         block = List.filled_by(rng.below(5), index => {
-          weight = if rng.below(30) == 0 { F64.infinity() } else { rng.float() - 0.2 }
-          Contribution { position: at + index, value: "{step}.{index}", weight }
+          Contribution {
+            position: at + index,
+            value: "{step}.{index}",
+            weight: random_weight(edit rng),
+          }
         })
 
         values = block.map(item => item.value)
