@@ -1,6 +1,7 @@
 # Notes
 
 ## Open questions about the spec
+- **May the package ask its users for a grant?** Here it does: `may use Random.below`. Without something from outside, two buffers that got the same calls give out the same writers, and closing one on the wrong buffer breaks rule 2. The other way is for each caller to name its buffers, which only helps those who choose different names.
 - **Should a weight scale its value?** The values may be of any type, so here it doesn't. A writer scales its own values, and the buffer only adds up the weights.
 - **What's finished when no writer is open?** Here, everything up to the furthest position that was written or promised. So open all the writers that start together before the first release.
 - **Does "arrival order never changes the output" cover refusals?** Here it covers the blocks that were accepted. Whether a block fits the capacity depends on how much has been released when it arrives.
@@ -21,5 +22,6 @@
 - Opening a writer counts as a promise, so the positions before it are part of the stream, and are released as holes if nobody writes them.
 - A writer may open at a position that's finished but not yet released, which then waits for it.
 - Closing a writer twice does nothing. Its writes and promises are refused once it's closed.
+- A writer from another buffer counts as closed: its writes and promises are refused as `:closed_writer`, and closing it does nothing, to either buffer.
 - A block with several faults is refused for the first of these: a closed writer, a broken promise, the capacity, the number of weights, a weight that isn't finite.
 - A position is any Int, but the largest Int can't be written or released.

@@ -2,7 +2,7 @@
 
 A sliding buffer that combines overlapping blocks written at future positions, and releases each position once no open writer can add to it. It's for audio mixing, windowed filtering, demand projections, and anything else that adds overlapping blocks into one stream.
 
-Add it to a project with `stet add PATH/TO/overlap local/overlap`, and then:
+Add it to a project with `stet add PATH/TO/overlap local/overlap`. Below its entry in package.stet, add the line `may use Random.below`, which it needs to tell one buffer's writers from another's. Then:
 
 ```stet
 import local/overlap { Buffer }
@@ -45,13 +45,14 @@ demo/main.stet is a longer example, with weights, a hole and refusals.
 | `release(limit = none)` | Takes out the finished positions, or the first `limit` of them. Loop over the result, or call `.list()` on it. Each output has a `position`, an optional `value`, a total `weight` and a `count`. |
 | `peek(position)` | Returns what an unreleased position has so far. |
 | `position`, `finished_before()`, `room_before()` | The next position to be released, the first that isn't finished, and the first that doesn't fit. |
-| `promise_of(writer)` | Returns the writer's promise, or none if it's closed. |
+| `promise_of(writer)` | Returns the writer's promise, or none if it isn't open on this buffer. |
 
 A refused call fails with a `Refusal`, and changes nothing. After `:over_capacity`, release and try again. You may first have to move this writer's promise, or wait for a slower writer.
 
 - **Weights don't scale values.** For a weighted mean, write each value times its weight, and divide the output's value by its weight.
 - **Weights are added exactly,** and rounded once, so their total doesn't depend on arrival order. But `a + b` on floats isn't quite associative, so the last bits of such a *value* can. Use integers if they mustn't.
-- **A writer that neither promises nor closes holds back the stream.** Use a writer only with the buffer that opened it, since another buffer would take it for one of its own.
+- **A writer that neither promises nor closes holds back the stream.**
+- **A writer only works with the buffer that opened it,** and with copies of that buffer that are made later. Any other buffer treats it as closed. It's told apart by a random 63-bit tag, and a test that has parameters repeats its random numbers, so give such a test `with Random = FakeRandom.new()` if it mixes up writers on purpose.
 - **A release is final,** even if you leave its loop early. Pass a `limit` to take less.
 
 ## Cost

@@ -13,7 +13,7 @@ pub type Weights = uniform(F64) | per_value([F64])
 
 // Why a call was refused. A refused call changes nothing.
 pub type Refusal =
-  | closed_writer
+  | closed_writer          // The writer isn't open on this buffer: it's closed, or it's another's.
   | already_released(Int)  // A writer can't start before this, the next position to be released.
   | broken_promise(Int)    // The writer promised to write nothing before this position.
   | over_capacity(Int)     // Until more is released, a block has to fit before this position.
@@ -23,7 +23,7 @@ pub type Refusal =
 Refusal is Shown {
   fn text(self) -> Text {
     match self {
-      :closed_writer => "the writer is closed"
+      :closed_writer => "the writer is closed, or belongs to another buffer"
       :already_released(position) => "every position before {position} has been released"
       :broken_promise(promise) => "the writer promised to write nothing before position {promise}"
       :over_capacity(limit) => "the buffer's capacity only has room before position {limit}"
@@ -99,8 +99,9 @@ pub fn Buffer.new(capacity: Size, start: Int = 0) -> Buffer<T> {
   Buffer { capacity, position: start, end: start, writers: Writers.new(), cells: Deque() }
 }
 
-// Opens a writer that promises to write nothing before `from`.
-pub fn Buffer.open(edit self, from: Int) -> Writer fails Refusal {
+// Opens a writer that promises to write nothing before `from`. It only works with this buffer, and
+// with copies of it that are made later.
+pub fn Buffer.open(edit self, from: Int) -> Writer fails Refusal uses Random.below {
   claim fails == (from < old @position)
   claim if fails reason { reason is :already_released(next) and next == old @position }
   claim if fails { identical(self, old self) }
@@ -114,7 +115,10 @@ pub fn Buffer.open(edit self, from: Int) -> Writer fails Refusal {
 
   if from < @position { fail :already_released(@position) }
   @end = max(@end, from)
-  @writers.open(from)
+
+  // Two buffers that were given the same calls are equal values, so only something from outside can
+  // tell their writers apart.
+  @writers.open(from, tag: Random.below(Int.max_value()))
 }
 
 // Adds a block whose first value is for position `at`. Where a position already has a value, it
@@ -247,8 +251,9 @@ pub fn Buffer.promise(edit self, writer: Writer, position: Int) fails Refusal {
   @writers.set_promise(writer, position)
 }
 
-// Ends a writer, and keeps what it wrote. Closing it again does nothing.
+// Ends a writer, and keeps what it wrote. It does nothing if the writer isn't open on this buffer.
 pub fn Buffer.close(edit self, writer: Writer) {
+  claim if (old self).promise_of(writer) is none { identical(self, old self) }
   claim @promise_of(writer) is none and @writers.has_same_others(old @writers, writer)
   claim identical(self, Buffer { ..old self, writers: @writers })
 
@@ -298,7 +303,7 @@ pub fn Buffer.release(edit self, limit: Size? = none) -> Released<T> {
   Released { start, end, cells }
 }
 
-// Returns the writer's latest promise, or none if it's closed.
+// Returns the writer's latest promise, or none if it isn't open on this buffer.
 pub fn Buffer.promise_of(self, writer: Writer) -> Int? { @writers.promise_of(writer) }
 
 // Every position before this one is finished. It's the earliest promise of an open writer, or if

@@ -246,3 +246,33 @@ test "a position's weight is exact, and infinite only while its true total is ou
   buffer.close(writer)
   expect buffer.release().map(output => output.weight) == [1e-200, most]
 }
+
+test "another buffer's writer can't close, promise or write for one of this buffer's" {
+  var first = Buffer<Int>.new(4), second = Buffer<Int>.new(4)
+  foreign = first.open(0)
+  own = second.open(0)
+  second.write(own, 0, [1, 2], add)
+
+  expect second.promise_of(foreign) is none
+  expect second.promise(foreign, 2) fails :closed_writer
+  expect second.write(foreign, 0, [10], add) fails :closed_writer
+  second.close(foreign)
+  expect values_of(second.release()) == []
+  expect second.promise_of(own) == 0 and first.promise_of(foreign) == 0
+
+  second.close(own)
+  expect values_of(second.release()) == [1, 2]
+}
+
+test "a copy of a buffer shares only the writers that were open when it was made" {
+  var original = Buffer<Int>.new(4)
+  before = original.open(3)
+  var duplicate = copy original
+  foreign = original.open(0)
+  own = duplicate.open(1)
+
+  duplicate.close(foreign)
+  expect duplicate.finished_before() == 1 and original.promise_of(own) is none
+  duplicate.close(before)
+  expect duplicate.promise_of(before) is none and original.promise_of(before) == 3
+}

@@ -3,25 +3,35 @@
 
 import sorted { SortedMap }
 
-// Refers to one writer of a buffer. Nothing ties it to that buffer, so don't use it with another.
-pub type Writer { id: Int }
+// Refers to one writer of a buffer. Every buffer counts its ids from 0, so it takes the tag to tell
+// this writer from another buffer's.
+pub type Writer { id: Int, tag: Int }
 
 Writer is Equal
 
-// by_promise has the same (promise, id) pairs as promises, with the earliest promise first.
-pub type Writers { promises: Map<Int, Int>, by_promise: SortedMap<(Int, Int), ()>, next_id: Int }
+type OpenWriter { tag: Int, promise: Int }
+
+// by_promise has the same (promise, id) pairs as by_id, with the earliest promise first.
+pub type Writers {
+  by_id: Map<Int, OpenWriter>,
+  by_promise: SortedMap<(Int, Int), ()>,
+  next_id: Int,
+}
   claim @by_promise.is_valid()
-  claim every id, promise in @promises { id < @next_id and @by_promise.has((promise, id)) }
-  claim every entry in @by_promise.entries() { @promises.get(entry.key.1) == entry.key.0 }
+  claim every id, found in @by_id { id < @next_id and @by_promise.has((found.promise, id)) }
+  claim every entry in @by_promise.entries() { @by_id.get(entry.key.1)?.promise == entry.key.0 }
 
 pub fn Writers.new() -> Writers {
   claim every writer: Writer { result.promise_of(writer) is none }
 
-  Writers { promises: Map(), by_promise: SortedMap.new(), next_id: 0 }
+  Writers { by_id: Map(), by_promise: SortedMap.new(), next_id: 0 }
 }
 
-// Returns none if the writer isn't open.
-pub fn Writers.promise_of(self, writer: Writer) -> Int? { @promises.get(writer.id) }
+// Returns none if the writer isn't open here.
+pub fn Writers.promise_of(self, writer: Writer) -> Int? {
+  found = try @by_id.get(writer.id)
+  if found.tag == writer.tag { found.promise } else { none }
+}
 
 // Returns none if no writer is open.
 pub fn Writers.earliest_promise(self) -> Int? {
@@ -34,37 +44,38 @@ pub fn Writers.earliest_promise(self) -> Int? {
   }
 
   (promise, id) = (try @by_promise.first()).key
-  prove @promise_of(Writer { id }) == promise
+  prove @promise_of(Writer { id, tag: @by_id[id].tag }) == promise
   promise
 }
 
 // An id is never used again, so a closed writer can't be mistaken for a later one.
-pub fn Writers.open(edit self, promise: Int) -> Writer {
+pub fn Writers.open(edit self, promise: Int, tag: Int) -> Writer {
   claim (old self).promise_of(result) is none and @promise_of(result) == promise
   claim @has_same_others(old self, result)
 
   id = @next_id
   @next_id += 1
-  @promises[id] = promise
+  @by_id[id] = OpenWriter { tag, promise }
   _ = @by_promise.put((promise, id), ())
-  Writer { id }
+  Writer { id, tag }
 }
 
 pub fn Writers.set_promise(edit self, writer: Writer, promise: Int) {
   require @promise_of(writer) is not none
   claim @promise_of(writer) == promise and @has_same_others(old self, writer)
 
-  earlier = replace(edit @promises[writer.id], promise)
+  earlier = replace(edit @by_id[writer.id].promise, promise)
   _ = @by_promise.remove((earlier, writer.id))
   _ = @by_promise.put((promise, writer.id), ())
 }
 
 pub fn Writers.close(edit self, writer: Writer) {
   claim @promise_of(writer) is none and @has_same_others(old self, writer)
+  claim if (old self).promise_of(writer) is none { identical(self, old self) }
 
-  if @promises.swap_remove(writer.id) is some(promise) {
-    _ = @by_promise.remove((promise, writer.id))
-  }
+  promise = @promise_of(writer) else return
+  _ = @by_id.swap_remove(writer.id)
+  _ = @by_promise.remove((promise, writer.id))
 }
 
 // Whether every writer but this one is as it was before.

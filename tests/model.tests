@@ -1,4 +1,5 @@
 // Compares the buffer with a plain model, which keeps every contribution and searches them all.
+import clock { FakeRandom }
 import math
 import overlap { Buffer, Output, Refusal, Weights, Writer }
 import random
@@ -77,18 +78,22 @@ fn refusal_of(call: fn() fails Refusal) -> Refusal? {
 
 // Joining text is neither commutative nor idempotent, so a value shows exactly what went into it.
 // Each position is drawn from just around the buffer, so that many calls are refused and many not.
-test "it agrees with the model, whatever the writers do" (seed: u64) {
+// Left to itself, such a test would make Random repeat its answers, and so give two buffers'
+// writers the same tag, which nothing could then tell apart.
+test "it agrees with the model, whatever the writers do" (seed: u64)
+    with Random = FakeRandom.new() {
   var rng = random.new(seed)
   capacity = rng.below(12)
   start = rng.below(20) - 15
   var buffer = Buffer<Text>.new(capacity, start), model = Model { capacity, position: start }
   var writers = [buffer.open(start)].list()
   model.open(start)
+  var other_buffer = Buffer<Text>.new(capacity, start)
 
   for step in 0..150 {
     writer = writers.size - 1 - rng.below(min(writers.size, 3))
     at = model.position - 1 + rng.below(capacity + 4)
-    match rng.below(12) {
+    match rng.below(13) {
       0 => {
         refusal = refusal_of(() => writers.push(buffer.open(at)))
         expect refusal == refusal_of(() => model.open(at))
@@ -106,6 +111,14 @@ test "it agrees with the model, whatever the writers do" (seed: u64) {
       4 | 5 => {
         limit: Size? = if rng.below(2) == 0 { none } else { rng.below(4) }
         expect buffer.release(limit).list() == model.release(limit)
+      }
+      6 => {
+        // Another buffer's writers have the same ids as this one's, and the model never hears of
+        // them.
+        foreign = other_buffer.open(start)
+        expect buffer.promise(foreign, at) fails :closed_writer
+        expect buffer.write(foreign, at, ["foreign"], (a, b) => a + b) fails :closed_writer
+        buffer.close(foreign)
       }
       else => {
         block = List.filled_by(rng.below(5), index => {
