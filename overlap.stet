@@ -348,6 +348,14 @@ fn Cell.into_output(take self, position: Int) -> Output<T> {
 
 // The claims above are written in terms of these definitions, which are never compiled.
 
+// Whether the two buffers are at the same point in streams of the same length, with the same room.
+internal spec fn Buffer.has_same_extent(self, other: Buffer<T>) -> Bool {
+  @position == other.position and @end == other.end and @capacity == other.capacity
+}
+
+// The running total of a position's weights.
+internal spec fn Buffer.total_at(self, position: Int) -> Total { @cell(position).weight }
+
 spec fn Buffer.cell(self, position: Int) -> Cell<T> { cell_at(@cells, position - @position) }
 
 spec fn Released.cell(self, position: Int) -> Cell<T> { cell_at(@cells, position - @start) }

@@ -1,5 +1,5 @@
 // This file is only here for its proofs, and the package's users can't import it.
-import ./overlap { Buffer, Writer }
+import ./overlap { Buffer, Refusal, Writer }
 
 pub data Block { writer: Writer, at: Int, values: List<Int>, weights: List<F64> }
 
@@ -13,41 +13,50 @@ fn Combiner.apply(self, a: Int, b: Int) -> Int {
   }
 }
 
-// Returns whether the block was accepted.
-fn offer(edit buffer: Buffer<Int>, block: Block, combiner: Combiner) -> Bool {
+// Returns why the block was refused, or none if it was accepted.
+fn offer(edit buffer: Buffer<Int>, block: Block, combiner: Combiner) -> Refusal? {
   buffer.write(
     block.writer,
     block.at,
     block.values,
     (a, b) => combiner.apply(a, b),
     :per_value(block.weights),
-  ) catch _ {
-    return false
+  ) catch refusal {
+    return refusal
   }
 
-  true
+  none
 }
 
-// Swapping two blocks changes neither which of them are accepted, nor any position's value or
-// count.
+spec fn have_same_writers(left: Buffer<Int>, right: Buffer<Int>) -> Bool {
+  every writer: Writer { left.promise_of(writer) == right.promise_of(writer) }
+}
+
+// Swapping two blocks changes neither one's answer, nor the stream's length, nor any position's
+// value or count. Nor does it change a weight, given that a Total ignores the order of its numbers.
 pub fn order_is_ignored(
   buffer: Buffer<Int>,
   a: Block,
   b: Block,
   combiner: Combiner,
   position: Int,
-) -> Bool {
+) -> ProofOnly<Bool> {
   claim result
 
   var a_first = copy buffer, b_first = copy buffer
-  a_accepted_first = offer(edit a_first, a, combiner)
-  b_accepted_second = offer(edit a_first, b, combiner)
-  b_accepted_first = offer(edit b_first, b, combiner)
-  a_accepted_second = offer(edit b_first, a, combiner)
+  a_early = offer(edit a_first, a, combiner)
+  b_late = offer(edit a_first, b, combiner)
+  b_early = offer(edit b_first, b, combiner)
+  a_late = offer(edit b_first, a, combiner)
 
   (left, right) = (a_first.peek(position), b_first.peek(position))
-  a_accepted_first == a_accepted_second
-    and b_accepted_first == b_accepted_second
-    and left?.value == right?.value
-    and left?.count == right?.count
+  proof_only(
+    a_early == a_late
+      and b_early == b_late
+      and a_first.has_same_extent(b_first)
+      and have_same_writers(a_first, b_first)
+      and left?.value == right?.value
+      and left?.count == right?.count
+      and if buffer.total_at(position).ignores_order() { identical(left?.weight, right?.weight) },
+  )
 }

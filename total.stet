@@ -50,3 +50,15 @@ fn two_sum(a: F64, b: F64) -> (F64, F64) {
   from_b = sum - a
   (sum, (a - (sum - from_b)) + (b - from_b))
 }
+
+// Whether any two more numbers give the same result in either order. That's true of every total
+// that `add` can make, but it rests on exact rounding, so it's only tested.
+pub spec fn Total.ignores_order(self) -> Bool {
+  every a: F64 {
+    every b: F64 {
+      if a.is_finite() and b.is_finite() {
+        identical(@plus(a).plus(b).rounded(), @plus(b).plus(a).rounded())
+      }
+    }
+  }
+}

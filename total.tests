@@ -55,3 +55,14 @@ test "it's the exact sum, rounded once, in any order" (seed: u64) {
     expect total_of(numbers).rounded() == expected
   }
 }
+
+// This is `ignores_order`, which the proof about swapping two blocks takes as given. Generated
+// floats lean toward zeros, ties and the ends of the range.
+test "two more numbers give the same bits in either order" (earlier: List<F64>, a: F64, b: F64) {
+  if not a.is_finite() or not b.is_finite() { return }  // A block with such a weight is refused.
+  numbers = earlier.filter(number => number.is_finite())
+  total = total_of(numbers)
+  expected = math.exact_sum(numbers + [a, b]) + 0.0  // Adding 0 turns -0 into 0.
+  expect total.plus(a).plus(b).rounded().bits() == expected.bits()
+  expect total.plus(b).plus(a).rounded().bits() == expected.bits()
+}
