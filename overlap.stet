@@ -353,6 +353,16 @@ internal spec fn Buffer.has_same_extent(self, other: Buffer<T>) -> Bool {
   @position == other.position and @end == other.end and @capacity == other.capacity
 }
 
+internal spec fn Buffer.has_same_cells(self, other: Buffer<T>) -> Bool {
+  every position: Int { identical(@cell(position), other.cell(position)) }
+}
+
+internal spec fn Released.has_same_outputs(self, other: Released<T>) -> Bool {
+  @start == other.start
+    and @end == other.end
+    and every position in @start..@end { identical(@cell(position), other.cell(position)) }
+}
+
 // The running total of a position's weights.
 internal spec fn Buffer.total_at(self, position: Int) -> Total { @cell(position).weight }
 

@@ -60,3 +60,118 @@ pub fn order_is_ignored(
       and if buffer.total_at(position).ignores_order() { identical(left?.weight, right?.weight) },
   )
 }
+
+// Whether nothing but their writers could tell the two buffers apart, now or after more calls.
+spec fn have_same_stream(left: Buffer<Int>, right: Buffer<Int>) -> Bool {
+  left.has_same_extent(right) and left.has_same_cells(right)
+}
+
+fn try_open(edit buffer: Buffer<Int>, from: Int) -> Writer? {
+  buffer.open(from) catch _ { return none }
+}
+
+// Returns why the promise was refused, or none if it was accepted.
+fn try_promise(edit buffer: Buffer<Int>, writer: Writer, position: Int) -> Refusal? {
+  buffer.promise(writer, position) catch refusal { return refusal }
+  none
+}
+
+// Swapping a block with the opening of another writer changes nothing but that writer's random tag.
+pub fn write_commutes_with_open(
+  buffer: Buffer<Int>,
+  block: Block,
+  combiner: Combiner,
+  from: Int,
+) -> ProofOnly<Bool> {
+  claim result
+
+  var left = copy buffer, right = copy buffer
+  early = offer(edit left, block, combiner)
+  left_writer = try_open(edit left, from)
+  right_writer = try_open(edit right, from)
+  late = offer(edit right, block, combiner)
+
+  proof_only(
+    if right_writer != block.writer {
+      early == late
+        and have_same_stream(left, right)
+        and (left_writer is none) == (right_writer is none)
+        and (if (left_writer, right_writer) is (some(a), some(b)) {
+          left.promise_of(a) == right.promise_of(b)
+        })
+        and every writer: Writer {
+          if writer != left_writer and writer != right_writer {
+            left.promise_of(writer) == right.promise_of(writer)
+          }
+        }
+    }
+  )
+}
+
+// Swapping a block with another writer's promise changes nothing.
+pub fn write_commutes_with_promise(
+  buffer: Buffer<Int>,
+  block: Block,
+  combiner: Combiner,
+  other: Writer,
+  position: Int,
+) -> ProofOnly<Bool> {
+  require other != block.writer
+  claim result
+
+  var left = copy buffer, right = copy buffer
+  block_early = offer(edit left, block, combiner)
+  promise_late = try_promise(edit left, other, position)
+  promise_early = try_promise(edit right, other, position)
+  block_late = offer(edit right, block, combiner)
+
+  proof_only(
+    block_early == block_late
+      and promise_early == promise_late
+      and have_same_stream(left, right)
+      and have_same_writers(left, right),
+  )
+}
+
+// Swapping a block with the closing of another writer changes nothing.
+pub fn write_commutes_with_close(
+  buffer: Buffer<Int>,
+  block: Block,
+  combiner: Combiner,
+  other: Writer,
+) -> ProofOnly<Bool> {
+  require other != block.writer
+  claim result
+
+  var left = copy buffer, right = copy buffer
+  early = offer(edit left, block, combiner)
+  left.close(other)
+  right.close(other)
+  late = offer(edit right, block, combiner)
+
+  proof_only(early == late and have_same_stream(left, right) and have_same_writers(left, right))
+}
+
+// A release gives the same outputs just before a block as just after it, so it can't have gone out
+// too soon. All that it changes for the block is that there may be more room.
+pub fn write_commutes_with_release(
+  buffer: Buffer<Int>,
+  block: Block,
+  combiner: Combiner,
+  limit: Size?,
+) -> ProofOnly<Bool> {
+  claim result
+
+  var left = copy buffer, right = copy buffer
+  early = offer(edit left, block, combiner)
+  released_late = left.release(limit)
+  released_early = right.release(limit)
+  late = offer(edit right, block, combiner)
+
+  proof_only(
+    released_early.has_same_outputs(released_late)
+      and (early == late or early is some(:over_capacity(_)))
+      and have_same_writers(left, right)
+      and if (early is none) == (late is none) { have_same_stream(left, right) },
+  )
+}
