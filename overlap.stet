@@ -57,6 +57,14 @@ pub type Buffer<T: Owned + Copy> {
     if @writers.promise_of(writer) is some(promise) { @position <= promise <= @end }
   }
 
+  // Only a release moves the position, and no call brings back a writer that has been closed.
+  claim every pub method except [release] { @position == old @position }
+  claim every pub method {
+    every writer: Writer {
+      if (old @writers).has_retired(writer) { @writers.has_retired(writer) }
+    }
+  }
+
 // A run of released positions, from `start` up to but not including `end`. Loop over it with `for`,
 // or call `next`, which advances `start`. The holes after the last value aren't stored, so a
 // promise far in the future costs no memory.
@@ -253,7 +261,12 @@ pub fn Buffer.promise(edit self, writer: Writer, position: Int) fails Refusal {
 
 // Ends a writer, and keeps what it wrote. It does nothing if the writer isn't open on this buffer.
 pub fn Buffer.close(edit self, writer: Writer) {
-  claim if (old self).promise_of(writer) is none { identical(self, old self) }
+  claim if (old self).promise_of(writer) is none {
+    identical(self, old self)
+  } else {
+    @writers.has_retired(writer)
+  }
+
   claim @promise_of(writer) is none and @writers.has_same_others(old @writers, writer)
   claim identical(self, Buffer { ..old self, writers: @writers })
 

@@ -21,6 +21,12 @@ pub type Writers {
   claim every id, found in @by_id { id < @next_id and @by_promise.has((found.promise, id)) }
   claim every entry in @by_promise.entries() { @by_id.get(entry.key.1)?.promise == entry.key.0 }
 
+  claim every pub method {
+    every writer: Writer {
+      if (old self).has_retired(writer) { @has_retired(writer) }
+    }
+  }
+
 pub fn Writers.new() -> Writers {
   claim every writer: Writer { result.promise_of(writer) is none }
 
@@ -71,11 +77,20 @@ pub fn Writers.set_promise(edit self, writer: Writer, promise: Int) {
 
 pub fn Writers.close(edit self, writer: Writer) {
   claim @promise_of(writer) is none and @has_same_others(old self, writer)
-  claim if (old self).promise_of(writer) is none { identical(self, old self) }
+  claim if (old self).promise_of(writer) is none {
+    identical(self, old self)
+  } else {
+    @has_retired(writer)
+  }
 
   promise = @promise_of(writer) else return
   _ = @by_id.swap_remove(writer.id)
   _ = @by_promise.remove((promise, writer.id))
+}
+
+// Whether the writer isn't open, and its id is used up.
+pub spec fn Writers.has_retired(self, writer: Writer) -> Bool {
+  @promise_of(writer) is none and writer.id < @next_id
 }
 
 // Whether every writer but this one is as it was before.
