@@ -1,5 +1,7 @@
 // This file is only here for its proofs, and the package's users can't import it.
-import ./overlap { Buffer, Refusal, Writer }
+import sorted
+import ./overlap { Buffer, Refusal, Released, Writer }
+import ./writers
 
 pub data Block { writer: Writer, at: Int, values: List<Int>, weights: List<F64> }
 
@@ -174,4 +176,38 @@ pub fn write_commutes_with_release(
       and have_same_writers(left, right)
       and if (early is none) == (late is none) { have_same_stream(left, right) },
   )
+}
+
+pub type Call =
+  | open(Int)
+  | write(Block, Combiner)
+  | promise(Writer, Int)
+  | close(Writer)
+  | release(Size?)
+  | peek(Int)
+
+// The other claims are about calls that return, so a block that keeps the rules could still be lost
+// to a panic. The exceptions are three counts, which would each have to reach 2^48: of the writers
+// ever opened, of those that are open, and of the blocks at one position.
+pub fn no_call_panics(edit buffer: Buffer<Int>, call: Call) {
+  claim never panics except [
+    writers.Writers.open,
+    sorted.SortedMap.count_one_more,
+    overlap.Cell.add,
+  ]
+
+  match call {
+    :open(from) => _ = try_open(edit buffer, from)
+    :write(block, combiner) => _ = offer(edit buffer, block, combiner)
+    :promise(writer, position) => _ = try_promise(edit buffer, writer, position)
+    :close(writer) => buffer.close(writer)
+    :release(limit) => _ = buffer.release(limit)
+    :peek(position) => _ = buffer.peek(position)
+  }
+}
+
+pub fn no_output_panics(edit released: Released<Int>) {
+  claim never panics
+
+  _ = released.next()
 }
