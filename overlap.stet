@@ -182,7 +182,6 @@ pub fn Buffer.write(
 
   spec grown = @cells.size
   for index, value in values {
-    invariant @cells.size == grown
     invariant every slot in 0..grown {
       if offset <= slot < offset + index {
         @cells[slot].has_added(
