@@ -62,14 +62,19 @@ bench/main.stet overlaps an hour of 48 kHz sound, four windows deep, in 5 to 6 s
 
 ## What's proved
 - Each position is released once, in order, with none skipped, and only after every open writer has moved past it. A release with no limit takes all that's finished.
-- A block is accepted exactly when its writer is open, it keeps the promise, it fits the capacity and its weights are valid. A refused block changes nothing.
-- An accepted block combines each of its values into the right position once, adds one to that position's count, and leaves the other positions alone. An output has the value and count that its position had.
-- Swapping two consecutive writes changes no value, no count and neither one's acceptance, when the combiner is a wrapping sum or the maximum of Ints.
+- A new buffer has no writer and nothing to release. The stream reaches exactly as far as the furthest accepted opening, block or promise, and nothing past that is released.
+- A block is accepted exactly when its writer is open, it keeps the promise, it fits the capacity and its weights are valid. Otherwise it's refused for the first of its faults, in the order that NOTES.md gives. A refused opening or promise gives the right reason too, and no refused call changes anything.
+- An accepted block combines each of its values into the right position once, adds that value's weight to the position's running total once, adds one to its count, and leaves the other positions alone. An output has the value, the rounded total and the count that its position had, and a hole's weight is 0.
+- A writer that isn't open on a buffer can't change it, and a closed writer never becomes open again.
+- Swapping two consecutive writes changes no value, no count, neither one's acceptance or refusal, and not the stream's length. It changes no weight either, given that a running total ignores the order of two numbers.
+- Swapping a write with another writer's opening, promise or closing changes no value, weight, count, promise or refusal, and not the stream's length.
+- A release gives the same outputs just before a write as just after it. The write's answer only differs if it was over the capacity before the release. If it's accepted both ways or refused both ways, the same is left in the buffer.
+- Opening, writing, promising, closing, releasing, peeking and taking the next output never panic, unless memory runs out, or a count of writers or of one position's blocks reaches 2^48.
 
-The proofs are checked for the number types and combiners that this package's own programs use, and cover calls that return. A combiner that panics can leave a block partly written.
+The proofs are checked for the number types and combiners that this package's own programs use. Those about swaps and panics are in proved.stet, and are for Ints, with a wrapping sum or the maximum as the combiner. The rest cover calls that return. A combiner that panics can leave a block partly written.
 
 ## What's only tested
-- The total weights, against an exact sum.
-- Which reason a refusal gives, and how far the stream reaches once every writer has closed.
+- That a running total is the exact sum of its weights, rounded once, and so ignores their order. It's compared with `math.exact_sum`.
+- That another buffer's writer isn't open on this one. That rests on their random tags being different, which fails about once in 2^63.
 - That the whole output is the same for any order of many blocks, and for tasks that race through one buffer.
-- Values that aren't numbers: a buffer of texts is compared with a plain model, over random calls.
+- Values that aren't numbers, and that the combiner gets the earlier value first: a buffer of texts is compared with a plain model, over random calls.
