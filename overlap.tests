@@ -264,6 +264,16 @@ test "another buffer's writer can't close, promise or write for one of this buff
   expect values_of(second.release()) == [1, 2]
 }
 
+// A test that has parameters gets generated answers from Random, as a user's own tests would.
+test "closing another buffer's writer releases nothing, wherever the two start" (from: u8) {
+  var first = Buffer<Int>.new(256), second = Buffer<Int>.new(256)
+  foreign = first.open(from)
+  own = second.open(from)
+  second.write(own, from, [1], add)
+  second.close(foreign)
+  expect second.release().end == from and second.promise_of(own) == Int(from)
+}
+
 test "a copy of a buffer shares only the writers that were open when it was made" {
   var original = Buffer<Int>.new(4)
   before = original.open(3)
