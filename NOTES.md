@@ -1,7 +1,7 @@
 # Notes
 
 ## Open questions about the spec
-- **May the package ask its users for a grant?** Here it does: `may use Random.below`. Without something from outside, two buffers that got the same calls give out the same writers, and closing one on the wrong buffer breaks rule 2. The other way is for each caller to name its buffers, which only helps those who choose different names.
+- **May the package ask its users for a grant?** Here it does: `may use Random.bytes`. Without something from outside, two buffers that got the same calls give out the same writers, and closing one on the wrong buffer breaks rule 2. The other way is for each caller to name its buffers, which only helps those who choose different names.
 - **Should a weight scale its value?** The values may be of any type, so here it doesn't. A writer scales its own values, and the buffer only adds up the weights.
 - **What's finished when no writer is open?** Here, everything up to the furthest position that was written or promised. So open all the writers that start together before the first release.
 - **Does "arrival order never changes the output" cover refusals?** Here it covers the blocks that were accepted. Whether a block fits the capacity depends on how much has been released when it arrives.

@@ -2,7 +2,7 @@
 
 A sliding buffer that combines overlapping blocks written at future positions, and releases each position once no open writer can add to it. It's for audio mixing, windowed filtering, demand projections, and anything else that adds overlapping blocks into one stream.
 
-Add it to a project with `stet add PATH/TO/overlap local/overlap`. Below its entry in package.stet, add the line `may use Random.below`, which it needs to tell one buffer's writers from another's. Then:
+Add it to a project with `stet add PATH/TO/overlap local/overlap`. Below its entry in package.stet, add the line `may use Random.bytes`, which it needs to tell one buffer's writers from another's. Then:
 
 ```stet
 import local/overlap { Buffer }
@@ -52,7 +52,7 @@ A refused call fails with a `Refusal`, and changes nothing. After `:over_capacit
 - **Weights don't scale values.** For a weighted mean, write each value times its weight, and divide the output's value by its weight.
 - **Weights are added exactly,** and rounded once, so their total doesn't depend on arrival order. But `a + b` on floats isn't quite associative, so the last bits of such a *value* can. Use integers if they mustn't.
 - **A writer that neither promises nor closes holds back the stream.**
-- **A writer only works with the buffer that opened it,** and with copies of that buffer that are made later. Any other buffer treats it as closed. It's told apart by a random 63-bit tag, and a test that has parameters repeats its random numbers, so give such a test `with Random = FakeRandom.new()` if it mixes up writers on purpose.
+- **A writer only works with the buffer that opened it,** and with copies of that buffer that are made later. Any other buffer treats it as closed.
 - **A release is final,** even if you leave its loop early. Pass a `limit` to take less.
 
 ## Cost
@@ -75,6 +75,6 @@ The proofs are checked for the number types and combiners that this package's ow
 
 ## What's only tested
 - That a running total is the exact sum of its weights, rounded once, and so ignores their order. It's compared with `math.exact_sum`.
-- That another buffer's writer isn't open on this one. That rests on their random tags being different, which fails about once in 2^63.
+- That another buffer's writer isn't open on this one. That rests on their random 63-bit tags being different, which fails about once in 2^63.
 - That the whole output is the same for any order of many blocks, and for tasks that race through one buffer.
 - Values that aren't numbers, and that the combiner gets the earlier value first: a buffer of texts is compared with a plain model, over random calls.

@@ -3,6 +3,7 @@
 
 pub module
 
+import clock { random_id }
 import ./total { Total }
 import ./writers { Writers }
 
@@ -109,7 +110,7 @@ pub fn Buffer.new(capacity: Size, start: Int = 0) -> Buffer<T> {
 
 // Opens a writer that promises to write nothing before `from`. It only works with this buffer, and
 // with copies of it that are made later.
-pub fn Buffer.open(edit self, from: Int) -> Writer fails Refusal uses Random.below {
+pub fn Buffer.open(edit self, from: Int) -> Writer fails Refusal uses Random.bytes {
   claim fails == (from < old @position)
   claim if fails reason { reason is :already_released(next) and next == old @position }
   claim if fails { identical(self, old self) }
@@ -126,7 +127,7 @@ pub fn Buffer.open(edit self, from: Int) -> Writer fails Refusal uses Random.bel
 
   // Two buffers that were given the same calls are equal values, so only something from outside can
   // tell their writers apart.
-  @writers.open(from, tag: Random.below(Int.max_value()))
+  @writers.open(from, tag: random_id(Int.max_value()))
 }
 
 // Adds a block whose first value is for position `at`. Where a position already has a value, it

@@ -274,6 +274,15 @@ test "closing another buffer's writer releases nothing, wherever the two start" 
   expect second.release().end == from and second.promise_of(own) == Int(from)
 }
 
+test "buffers that are given the same calls never give out the same writer" {
+  handles = List.filled_by(20_000, _ => {
+    var buffer = Buffer<Int>.new(4)
+    buffer.open(0)
+  })
+
+  expect Set.of(handles).size == handles.size
+}
+
 test "a copy of a buffer shares only the writers that were open when it was made" {
   var original = Buffer<Int>.new(4)
   before = original.open(3)

@@ -1,5 +1,4 @@
 // Compares the buffer with a plain model, which keeps every contribution and searches them all.
-import clock { FakeRandom }
 import math
 import overlap { Buffer, Output, Refusal, Weights, Writer }
 import random
@@ -78,10 +77,7 @@ fn refusal_of(call: fn() fails Refusal) -> Refusal? {
 
 // Joining text is neither commutative nor idempotent, so a value shows exactly what went into it.
 // Each position is drawn from just around the buffer, so that many calls are refused and many not.
-// Left to itself, such a test would make Random repeat its answers, and so give two buffers'
-// writers the same tag, which nothing could then tell apart.
-test "it agrees with the model, whatever the writers do" (seed: u64)
-    with Random = FakeRandom.new() {
+test "it agrees with the model, whatever the writers do" (seed: u64) {
   var rng = random.new(seed)
   capacity = rng.below(12)
   start = rng.below(20) - 15
