@@ -69,7 +69,7 @@ bench/main.stet overlaps an hour of 48 kHz sound, four windows deep, in 5 to 6 s
 - Swapping two consecutive writes changes no value, no count, neither one's acceptance or refusal, and not the stream's length. It changes no weight either, given that a running total ignores the order of two numbers.
 - Swapping a write with another writer's opening, promise or closing changes no value, weight, count, promise or refusal, and not the stream's length.
 - A release gives the same outputs just before a write as just after it. The write's answer only differs if it was over the capacity before the release. If it's accepted both ways or refused both ways, the same is left in the buffer.
-- Opening, writing, promising, closing, releasing, peeking and taking the next output never panic, unless memory runs out, or a count of writers or of one position's blocks reaches 2^48.
+- Making a buffer, opening, writing, promising, closing, releasing, peeking and taking the next output never panic, unless memory runs out, or a count of writers or of one position's blocks reaches 2^48.
 
 The proofs are checked for the number types and combiners that this package's own programs use. Those about swaps and panics are in proved.stet, and are for Ints, with a wrapping sum or the maximum as the combiner. The rest cover calls that return. A combiner that panics can leave a block partly written.
 

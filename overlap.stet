@@ -4,6 +4,7 @@
 pub module
 
 import clock { random_id }
+import ./counts { one_more }
 import ./total { Total }
 import ./writers { Writers }
 
@@ -234,7 +235,7 @@ fn Cell.add(edit self, value: T, weight: F64, combine: pure fn(T, T) -> T) {
 
   @value = if @value is some(so_far) { combine(so_far, value) } else { value }
   @weight.add(weight)
-  @count += 1
+  @count = one_more(@count)
 }
 
 // Promises that the writer will write nothing more before `position`. A promise can be repeated,

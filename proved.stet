@@ -1,7 +1,7 @@
 // This file is only here for its proofs, and the package's users can't import it.
 import sorted
+import ./counts
 import ./overlap { Buffer, Refusal, Released, Writer }
-import ./writers
 
 pub data Block { writer: Writer, at: Int, values: List<Int>, weights: List<F64> }
 
@@ -190,11 +190,7 @@ pub type Call =
 // to a panic. The exceptions are three counts, which would each have to reach 2^48: of the writers
 // ever opened, of those that are open, and of the blocks at one position.
 pub fn no_call_panics(edit buffer: Buffer<Int>, call: Call) {
-  claim never panics except [
-    writers.Writers.open,
-    sorted.SortedMap.count_one_more,
-    overlap.Cell.add,
-  ]
+  claim never panics except [counts.overflow, sorted.SortedMap.count_one_more]
 
   match call {
     :open(from) => _ = try_open(edit buffer, from)
@@ -204,6 +200,12 @@ pub fn no_call_panics(edit buffer: Buffer<Int>, call: Call) {
     :release(limit) => _ = buffer.release(limit)
     :peek(position) => _ = buffer.peek(position)
   }
+}
+
+pub fn no_new_buffer_panics(capacity: Size, start: Int) {
+  claim never panics
+
+  _ = Buffer<Int>.new(capacity, start)
 }
 
 pub fn no_output_panics(edit released: Released<Int>) {

@@ -2,6 +2,7 @@
 // however many writers there are.
 
 import sorted { SortedMap }
+import ./counts { one_more }
 
 // Refers to one writer of a buffer. Every buffer counts its ids from 0, so it takes the tag to tell
 // this writer from another buffer's.
@@ -15,7 +16,7 @@ type OpenWriter { tag: Int, promise: Int }
 pub type Writers {
   by_id: Map<Int, OpenWriter>,
   by_promise: SortedMap<(Int, Int), ()>,
-  next_id: Int,
+  next_id: Size,
 }
   claim @by_promise.is_valid()
   claim every id, found in @by_id { id < @next_id and @by_promise.has((found.promise, id)) }
@@ -60,7 +61,7 @@ pub fn Writers.open(edit self, promise: Int, tag: Int) -> Writer {
   claim @has_same_others(old self, result)
 
   id = @next_id
-  @next_id += 1
+  @next_id = one_more(id)
   @by_id[id] = OpenWriter { tag, promise }
   _ = @by_promise.put((promise, id), ())
   Writer { id, tag }
