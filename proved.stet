@@ -1,9 +1,9 @@
 // This file is only here for its proofs, and the package's users can't import it.
 import sorted
 import ./counts
-import ./overlap { Buffer, Refusal, Released, Writer }
+import ./overlap { Buffer, Refusal, Released, Weights, Writer }
 
-pub data Block { writer: Writer, at: Int, values: List<Int>, weights: List<F64> }
+pub data Block { writer: Writer, at: Int, values: List<Int>, weights: Weights }
 
 // A claim is proved for the combiners that it's given. These are associative and commutative.
 pub type Combiner = wrapping_sum | largest
@@ -22,7 +22,7 @@ fn offer(edit buffer: Buffer<Int>, block: Block, combiner: Combiner) -> Refusal?
     block.at,
     block.values,
     (a, b) => combiner.apply(a, b),
-    :per_value(block.weights),
+    block.weights,
   ) catch refusal {
     return refusal
   }
