@@ -212,6 +212,15 @@ test "a block with several faults is refused for the first of them" {
   expect buffer.write(writer, 2, [1], add, :per_value([1.0])) succeeds
 }
 
+test "each refusal says what was wrong" {
+  expect "{Refusal.closed_writer}" == "the writer is closed, or belongs to another buffer"
+  expect "{Refusal.already_released(-3)}" == "every position before -3 has been released"
+  expect "{Refusal.broken_promise(4)}" == "the writer promised to write nothing before position 4"
+  expect "{Refusal.over_capacity(5)}" == "the buffer's capacity only has room before position 5"
+  expect "{Refusal.wrong_weight_count}" == "the block doesn't have one weight for each value"
+  expect "{Refusal.weight_not_finite}" == "a weight is infinite or isn't a number"
+}
+
 test "a new buffer has nothing to release" {
   start = each(Int.min_value(), -3, 0, 5, Int.max_value())
   var buffer = Buffer<Int>.new(4, start)
