@@ -4,6 +4,7 @@
 - **May the package ask its users for a grant?** Here it does: `may use Random.bytes`. Without something from outside, two buffers that got the same calls give out the same writers, and closing one on the wrong buffer breaks rule 2. The other way is for each caller to name its buffers, which only helps those who choose different names.
 - **Should a weight scale its value?** The values may be of any type, so here it doesn't. A writer scales its own values, and the buffer only adds up the weights.
 - **What's finished when no writer is open?** Here, everything up to the furthest position that was written or promised. So open all the writers that start together before the first release.
+- **Should a closed writer's promise still lengthen the stream?** Here it does, so a writer that promises the largest Int to mean "done" leaves 2^63 holes to be released. The other way is to release nothing past the furthest block, which would hold back the holes of a silence until something is written after it.
 - **Does "arrival order never changes the output" cover refusals?** Here it covers the blocks that were accepted. Whether a block fits the capacity depends on how much has been released when it arrives.
 
 ## Rules that must always hold
@@ -17,7 +18,7 @@
 ## Other rules
 - The count is of blocks, so a writer that covers a position twice counts twice. A value with a weight of 0 still counts.
 - A weight may be negative, as some windows' are. One that's infinite or NaN refuses the block, and so does a list of weights whose size isn't the block's. A total beyond the range of F64 is an infinity.
-- An empty block from an open writer is accepted at any position, and changes nothing.
+- An empty block from an open writer is accepted at any position, if its weights are valid, and changes nothing.
 - A promise may be repeated, and may lie beyond the capacity. One that moves backward is refused.
 - Opening a writer counts as a promise, so the positions before it are part of the stream, and are released as holes if nobody writes them.
 - A writer may open at a position that's finished but not yet released, which then waits for it.

@@ -47,16 +47,19 @@ demo/main.stet is a longer example, with weights, a hole and refusals.
 | `position`, `finished_before()`, `room_before()` | The next position to be released, the first that isn't finished, and the first that doesn't fit. |
 | `promise_of(writer)` | Returns the writer's promise, or none if it isn't open on this buffer. |
 
-A refused call fails with a `Refusal`, and changes nothing. After `:over_capacity`, release and try again. You may first have to move this writer's promise, or wait for a slower writer.
+A refused call fails with a `Refusal`, and changes nothing. After `:over_capacity`, release and try again. You may first have to move this writer's promise, or wait for a slower writer. But a block that's longer than the capacity never fits, so split it.
 
 - **Weights don't scale values.** For a weighted mean, write each value times its weight, and divide the output's value by its weight.
 - **Weights are added exactly,** and rounded once, so their total doesn't depend on arrival order. But `a + b` on floats isn't quite associative, so the last bits of such a *value* can. Use integers if they mustn't.
 - **A writer that neither promises nor closes holds back the stream.**
+- **To say that a writer is done, close it.** A promise lengthens the stream, even after its writer closes, so promising `Int.max_value()` ends in a run of holes that no loop would finish.
 - **A writer only works with the buffer that opened it,** and with copies of that buffer that are made later. Any other buffer treats it as closed.
 - **A release is final,** even if you leave its loop early. Pass a `limit` to take less.
 
 ## Cost
-A write takes time in proportion to its block, and to any gap that it leaves after the furthest block so far. Opening, promising and closing take time logarithmic in the number of writers. Memory is only allocated as far ahead as blocks have been written, at about 50 bytes a position for numbers. A position whose weights span more than some 100 bits takes 550 bytes more.
+A write takes time in proportion to its block, and to any gap that it leaves after the furthest block so far. The combiner returns a new value, so one that joins lists or texts copies all that a position has each time. Opening, promising and closing take time logarithmic in the number of writers.
+
+Memory depends on how far ahead blocks have been written, and not on the capacity. For numbers it's 50 to 100 bytes a position, since it grows by doubling, and it isn't given back. A release takes another 50 for each position that it holds, so pass a `limit` to keep that small. A position whose weights span more than some 100 bits takes 550 bytes more.
 
 bench/main.stet overlaps an hour of 48 kHz sound, four windows deep, in 5 to 6 seconds and under 15 MB. That's about 8 ns a value. Build it with `stet build bench/main.stet -o tmp/bench`.
 
@@ -71,9 +74,10 @@ bench/main.stet overlaps an hour of 48 kHz sound, four windows deep, in 5 to 6 s
 - A release gives the same outputs just before a write as just after it. The write's answer only differs if it was over the capacity before the release. If it's accepted both ways or refused both ways, the same is left in the buffer.
 - Making a buffer, opening, writing, promising, closing, releasing, peeking and taking the next output never panic, unless memory runs out, or a count of writers or of one position's blocks reaches 2^48.
 
-The proofs are checked for the number types and combiners that this package's own programs use. Those about swaps and panics are in proved.stet, and are for Ints, with a wrapping sum or the maximum as the combiner. The rest cover calls that return. A combiner that panics can leave a block partly written.
+The proofs are checked for the number types and combiners that this package's own programs use. Those about swaps and panics are in proved.stet, and are for Ints, with a wrapping sum or the maximum as the combiner. The rest cover calls that return. A combiner that panics, as `a + b` does when integers overflow, can leave a block partly written.
 
 ## What's only tested
+- The text of a refusal.
 - That a running total is the exact sum of its weights, rounded once, and so ignores their order. It's compared with `math.exact_sum`.
 - That another buffer's writer isn't open on this one. That rests on their random 63-bit tags being different, which fails about once in 2^63.
 - That the whole output is the same for any order of many blocks, and for tasks that race through one buffer.
