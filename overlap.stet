@@ -4,7 +4,7 @@
 pub module
 
 import clock { random_id }
-import ./counts { one_more }
+import ./cells { Cell }
 import ./total { Total }
 import ./writers { Writers }
 
@@ -37,9 +37,6 @@ Refusal is Shown {
 
 // What was written at one position. At a hole, the value is none, and the weight and count are 0.
 pub data Output<T: Owned + Copy> { position: Int, value: T?, weight: F64, count: Size }
-
-// What has been written so far at a position that's still in the buffer.
-type Cell<T: Owned + Copy> { value: T? = none, weight: Total = Total.new(), count: Size = 0 }
 
 pub type Buffer<T: Owned + Copy> {
   // How many positions, from `position` on, may be written.
@@ -95,7 +92,7 @@ pub Released<T> is Iterator {
     if @start == @end { return none }
     cell = @cells.pop_front() else Cell {}
     @start += 1
-    cell.into_output(@start - 1)
+    output_of(cell, @start - 1)
   }
 }
 
@@ -230,14 +227,6 @@ fn Weights.at(self, index: Int) -> F64 {
   }
 }
 
-fn Cell.add(edit self, value: T, weight: F64, combine: pure fn(T, T) -> T) {
-  claim @has_added(old self, value, weight, combine)
-
-  @value = if @value is some(so_far) { combine(so_far, value) } else { value }
-  @weight.add(weight)
-  @count = one_more(@count)
-}
-
 // Promises that the writer will write nothing more before `position`. A promise can be repeated,
 // but not taken back.
 pub fn Buffer.promise(edit self, writer: Writer, position: Int) fails Refusal {
@@ -353,11 +342,11 @@ pub fn Buffer.peek(self, position: Int) -> Output<T>? {
   if position < @position { return none }
   is_stored = position < @position + @cells.size
   cell: Cell<T> = if is_stored { @cells[position - @position] } else { Cell {} }
-  cell.into_output(position)
+  output_of(cell, position)
 }
 
-fn Cell.into_output(take self, position: Int) -> Output<T> {
-  Output { position, value: @value, weight: @weight.rounded(), count: @count }
+fn output_of<T: Owned + Copy>(take cell: Cell<T>, position: Int) -> Output<T> {
+  Output { position, value: cell.value, weight: cell.weight.rounded(), count: cell.count }
 }
 
 // The claims above are written in terms of these definitions, which are never compiled.
@@ -386,25 +375,6 @@ spec fn Released.cell(self, position: Int) -> Cell<T> { cell_at(@cells, position
 
 spec fn cell_at<T: Owned + Copy>(cells: Deque<Cell<T>>, index: Int) -> Cell<T> {
   if 0 <= index < cells.size { cells[index] } else { Cell {} }
-}
-
-spec fn Cell.is_hole(self) -> Bool {
-  @value is none and identical(@weight, Total.new()) and @count == 0
-}
-
-// Whether this is the earlier cell with exactly one more value and its weight.
-spec fn Cell.has_added(
-  self,
-  before: Cell<T>,
-  value: T,
-  weight: F64,
-  combine: fn(T, T) -> T,
-) -> Bool {
-  opaque
-  combined = if before.value is some(so_far) { combine(so_far, value) } else { value }
-  identical(@value, some(combined))
-    and identical(@weight, before.weight.plus(weight))
-    and @count == before.count + 1
 }
 
 spec fn Output.shows(self, cell: Cell<T>) -> Bool {

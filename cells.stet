@@ -1,0 +1,34 @@
+// Combines the values that are written at one position.
+
+import ./counts { one_more }
+import ./total { Total }
+
+// What has been written so far at a position that's still in the buffer.
+pub data Cell<T: Owned + Copy> { value: T? = none, weight: Total = Total.new(), count: Size = 0 }
+
+pub fn Cell.add(edit self, value: T, weight: F64, combine: pure fn(T, T) -> T) {
+  claim @has_added(old self, value, weight, combine)
+
+  @value = if @value is some(so_far) { combine(so_far, value) } else { value }
+  @weight.add(weight)
+  @count = one_more(@count)
+}
+
+pub spec fn Cell.is_hole(self) -> Bool {
+  @value is none and identical(@weight, Total.new()) and @count == 0
+}
+
+// Whether this is the earlier cell with exactly one more value and its weight.
+pub spec fn Cell.has_added(
+  self,
+  before: Cell<T>,
+  value: T,
+  weight: F64,
+  combine: fn(T, T) -> T,
+) -> Bool {
+  opaque
+  combined = if before.value is some(so_far) { combine(so_far, value) } else { value }
+  identical(@value, some(combined))
+    and identical(@weight, before.weight.plus(weight))
+    and @count == before.count + 1
+}
