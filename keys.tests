@@ -1,0 +1,49 @@
+import ./writers { Writers }
+
+fn add(a: Int, b: Int) -> Int { a + b }
+
+fn key(number: Int) -> WriterKey {
+  var writers = Writers.new()
+  WriterKey { writer: writers.open(0, tag: 7), number }
+}
+
+fn record_one(edit keys: Keys<Int>, position: Int, key: WriterKey?) {
+  keys.record(position, Cell {}, Entry { key, value: 1, weight: 1.0 })
+}
+
+test "a key's values are removed from the furthest back, as far as they're asked for" {
+  var keys = Keys<Int>.new()
+  for position in [-3, 0, 1000] { record_one(edit keys, position, key(1)) }
+  record_one(edit keys, 0, key(2))
+  record_one(edit keys, 0, none)
+
+  expect keys.remove_last(key(1), 0, add) is some((1000, Cell { value: none, .. }))
+  expect keys.remove_last(key(1), 0, add) is some((0, Cell { value: some(2), .. }))
+  expect keys.remove_last(key(1), 0, add) is none
+  expect keys.remove_last(key(3), 0, add) is none
+  expect keys.positions[key(1)] == Deque.of([-3])
+}
+
+test "a value with no key is only kept where there's a keyed one" {
+  var keys = Keys<Int>.new()
+  record_one(edit keys, 0, none)
+  expect keys.is_empty()
+}
+
+test "nothing is kept of a key whose values were all removed or released" {
+  var keys = Keys<Int>.new()
+  for position in 0..2 {
+    for number in 0..2 { record_one(edit keys, position, key(number)) }
+    record_one(edit keys, position, none)
+  }
+
+  keys.forget(0)
+  expect keys.histories.keys() == [1] and keys.positions.size == 2
+  if each(true, false) {
+    keys.forget(1)
+  } else {
+    for number in 0..2 { expect keys.remove_last(key(number), 1, add) is not none }
+  }
+
+  expect keys.histories.is_empty() and keys.positions.is_empty()
+}
