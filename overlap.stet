@@ -5,6 +5,8 @@ pub module
 
 import clock { random_id }
 import ./cells { Cell }
+import ./history { Entry, WriterKey }
+import ./keys { Keys }
 import ./total { Total }
 import ./writers { Writers }
 
@@ -43,13 +45,18 @@ pub type Buffer<T: Owned + Copy> {
   pub readonly capacity: Size,
   // The next position to be released.
   pub readonly position: Int,
-  // The stream is known to reach this far: the furthest of its start, a block's end and a promise.
+  // The stream is known to reach this far: the furthest of its start, a promise and the end of a
+  // block with no key. Keyed values may yet be removed, so they only count when the last open
+  // writer closes.
   end: Int,
   writers: Writers,
   // The first cell is for `position`. They only reach as far as something has been written.
   cells: Deque<Cell<T>>,
+  keys: Keys<T>,
 }
-  claim @cells.size <= @capacity and @position + @cells.size <= @end
+  claim @cells.size <= @capacity and @position + @cells.size <= Int.max_value()
+  claim @position <= @end
+  claim if @writers.earliest_promise() is none { @position + @cells.size <= @end }
 
   // No open writer can add to a position that has been released.
   claim every writer: Writer {
@@ -103,7 +110,14 @@ pub fn Buffer.new(capacity: Size, start: Int = 0) -> Buffer<T> {
   claim every writer: Writer { result.promise_of(writer) is none }
   claim every position: Int { result.cell(position).is_hole() }
 
-  Buffer { capacity, position: start, end: start, writers: Writers.new(), cells: Deque() }
+  Buffer {
+    capacity,
+    position: start,
+    end: start,
+    writers: Writers.new(),
+    cells: Deque(),
+    keys: Keys.new(),
+  }
 }
 
 // Opens a writer that promises to write nothing before `from`. It only works with this buffer, and
@@ -130,6 +144,9 @@ pub fn Buffer.open(edit self, from: Int) -> Writer fails Refusal uses Random.byt
 
 // Adds a block whose first value is for position `at`. Where a position already has a value, it
 // gets combine(that value, the block's value). The block is accepted or refused whole.
+//
+// A block under a key first removes all that the writer's key holds at `at` and after, even if the
+// block is empty. That combines what remains again, so every call has to pass the same `combine`.
 pub fn Buffer.write(
   edit self,
   writer: Writer,
@@ -137,22 +154,29 @@ pub fn Buffer.write(
   values: [T],
   combine: pure fn(T, T) -> T,
   weights: Weights = :uniform(1.0),
+  key: Int? = none,
 ) fails Refusal {
   spec is_allowed = (old self).promise_of(writer) is some(promise)
+    and (key is none or promise <= at)
     and every index in 0..values.size {
       promise <= at + index < min(old @position + old @capacity, Int.max_value())
     }
 
   claim succeeds == (is_allowed and weights.suit(values.size))
   claim if fails reason {
-    reason == (old self).first_fault(writer, at, values.size, weights)
+    reason == (old self).first_fault(writer, at, values.size, weights, key)
   }
 
   claim if fails { identical(self, old self) }
   claim @end
-    == if succeeds and values.size > 0 { max(old @end, at + values.size) } else { old @end }
-  claim identical(self, Buffer { ..old self, end: @end, cells: @cells })
-  claim if succeeds {
+    == if succeeds and values.size > 0 and key is none {
+      max(old @end, at + values.size)
+    } else {
+      old @end
+    }
+
+  claim identical(self, Buffer { ..old self, end: @end, cells: @cells, keys: @keys })
+  claim if succeeds and key is none {
     every position: Int {
       if at <= position < at + values.size {
         @cell(position).has_added(
@@ -167,8 +191,10 @@ pub fn Buffer.write(
     }
   }
 
-  if @refusal(writer, at, values.size) is some(reason) { fail reason }
+  if @refusal(writer, at, values.size, key) is some(reason) { fail reason }
   if weights.refusal(values.size) is some(reason) { fail reason }
+  writer_key = key.map(number => WriterKey { writer, number })
+  if writer_key is some(revised) { _ = @remove(revised, at, combine) }
   if values.is_empty() { return }
 
   offset = at - @position
@@ -177,6 +203,14 @@ pub fn Buffer.write(
     invariant every slot in 0..@cells.size { identical(@cells[slot], cell_at(old @cells, slot)) }
 
     @cells.push_back(Cell {})
+  }
+
+  // This is a pass of its own, so that a program with no keys pays nothing for each value.
+  if key is not none or not @keys.is_empty() {
+    for index, value in values {
+      entry = Entry { key: writer_key, value, weight: weights.at(index) }
+      @keys.record(at + index, @cells[offset + index], entry)
+    }
   }
 
   spec grown = @cells.size
@@ -197,14 +231,25 @@ pub fn Buffer.write(
     @cells[offset + index].add(value, weights.at(index), combine)
   }
 
-  @end = max(@end, at + values.size)
+  if key is none { @end = max(@end, at + values.size) }
 }
 
-fn Buffer.refusal(self, writer: Writer, at: Int, size: Size) -> Refusal? {
+// Removes all that the key holds at `from` and after, and returns how many values went.
+fn Buffer.remove(edit self, key: WriterKey, from: Int, combine: pure fn(T, T) -> T) -> Size {
+  var removed: Size = 0
+  while @keys.remove_last(key, from, combine) is some((position, remains)) {
+    @cells[position - @position] = remains
+    removed += 1
+  }
+
+  removed
+}
+
+fn Buffer.refusal(self, writer: Writer, at: Int, size: Size, key: Int?) -> Refusal? {
   promise = @promise_of(writer) else return :closed_writer
-  if size == 0 { return none }  // An empty block touches no position, wherever it is.
+  if size == 0 and key is none { return none }  // It touches no position, wherever it is.
   if at < promise { return :broken_promise(promise) }
-  if i128(at) + size > @room_before() { return :over_capacity(@room_before()) }
+  if size > 0 and i128(at) + size > @room_before() { return :over_capacity(@room_before()) }
   none
 }
 
@@ -258,9 +303,14 @@ pub fn Buffer.close(edit self, writer: Writer) {
   }
 
   claim @promise_of(writer) is none and @writers.has_same_others(old @writers, writer)
-  claim identical(self, Buffer { ..old self, writers: @writers })
+  claim identical(self, Buffer { ..old self, writers: @writers, end: @end, cells: @cells })
 
   @writers.close(writer)
+  if @writers.earliest_promise() is not none { return }
+
+  // Nobody is left who could remove a keyed value, so those that remain now lengthen the stream.
+  while @position + @cells.size > @end and @cells[@cells.size - 1].count == 0 { @cells.pop_back() }
+  @end = max(@end, @position + @cells.size)
 }
 
 // Takes the finished positions out of the buffer: all of them, or the first `limit`.
@@ -278,7 +328,7 @@ pub fn Buffer.release(edit self, limit: Size? = none) -> Released<T> {
     if (old self).promise_of(writer) is some(promise) { result.end <= promise }
   }
 
-  claim identical(self, Buffer { ..old self, position: @position, cells: @cells })
+  claim identical(self, Buffer { ..old self, position: @position, cells: @cells, keys: @keys })
 
   // What was written at a position either goes out with it, or stays as it was.
   claim every position: Int {
@@ -302,6 +352,10 @@ pub fn Buffer.release(edit self, limit: Size? = none) -> Released<T> {
     cells.push_back(@cells.pop_front() else panic("the cells were counted"))
   }
 
+  if not @keys.is_empty() {
+    for position in start..start + stored { @keys.forget(position) }
+  }
+
   @position = end
   Released { start, end, cells }
 }
@@ -310,7 +364,7 @@ pub fn Buffer.release(edit self, limit: Size? = none) -> Released<T> {
 pub fn Buffer.promise_of(self, writer: Writer) -> Int? { @writers.promise_of(writer) }
 
 // Every position before this one is finished. It's the earliest promise of an open writer, or if
-// none is open, the furthest that anyone wrote or promised.
+// none is open, the furthest opening, promise or remaining value.
 pub fn Buffer.finished_before(self) -> Int {
   claim every writer: Writer {
     if @promise_of(writer) is some(promise) { result <= promise }
@@ -385,9 +439,16 @@ spec fn Output.shows(self, cell: Cell<T>) -> Bool {
 }
 
 // Why a refused block is refused. If it has several faults, that's the first one here.
-spec fn Buffer.first_fault(self, writer: Writer, at: Int, size: Int, weights: Weights) -> Refusal {
+spec fn Buffer.first_fault(
+  self,
+  writer: Writer,
+  at: Int,
+  size: Int,
+  weights: Weights,
+  key: Int?,
+) -> Refusal {
   promise = @promise_of(writer) else return :closed_writer
-  if size > 0 and at < promise { return :broken_promise(promise) }
+  if (size > 0 or key is not none) and at < promise { return :broken_promise(promise) }
   if size > 0 and at + size > @room_before() { return :over_capacity(@room_before()) }
   if weights is :per_value(list) and list.size != size { return :wrong_weight_count }
   :weight_not_finite

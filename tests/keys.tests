@@ -1,0 +1,79 @@
+// Revising and withdrawing blocks, as a user of the package sees them.
+import overlap { Buffer, Output, Writer }
+
+fn join(a: Text, b: Text) -> Text { "{a}+{b}" }
+
+fn summary<T: Owned + Copy>(output: Output<T>) -> (T?, F64, Int) {
+  (output.value, output.weight, output.count)
+}
+
+fn released<T: Owned + Copy>(edit buffer: Buffer<T>) -> List<(T?, F64, Int)> {
+  buffer.release().map(output => summary(output))
+}
+
+fn peeked(buffer: Buffer<Text>, positions: [Int]) -> List<Text?> {
+  positions.map(position => buffer.peek(position)?.value)
+}
+
+test "a revision removes the key's values from its position on, and arrives after the others" {
+  var buffer = Buffer<Text>.new(8)
+  (a, b) = (buffer.open(0), buffer.open(0))
+  buffer.write(a, 0, ["a", "b", "c", "d"], join, key: 1)
+  buffer.write(b, 1, ["p", "q", "r"], join)
+  buffer.write(a, 2, ["x"], join, :uniform(0.5), key: 1)
+  buffer.close(a)
+  buffer.close(b)
+  expect released(edit buffer) == [("a", 1.0, 1), ("b+p", 2.0, 2), ("q+x", 1.5, 2), ("r", 1.0, 1)]
+}
+
+test "a refused revision removes nothing, and an empty one shortens the stream" {
+  var buffer = Buffer<Text>.new(8)
+  a = buffer.open(0)
+  buffer.write(a, 6, ["a", "b"], join, key: 1)
+  expect buffer.write(a, 6, ["x", "y", "z"], join, key: 1) fails :over_capacity(8)
+  expect buffer.write(a, 6, ["x"], join, :uniform(0.0 / 0.0), key: 1) fails :weight_not_finite
+  expect peeked(buffer, [6, 7]) == ["a", "b"]
+
+  buffer.write(a, 7, [], join, key: 1)
+  buffer.close(a)
+  outputs = released(edit buffer)
+  expect outputs.size == 7 and outputs[6] == ("a", 1.0, 1)
+  expect outputs[..6].all(output => output == (none, 0.0, 0))
+}
+
+test "a key may hold several runs, and a revision removes all the later ones" {
+  var buffer = Buffer<Text>.new(8)
+  a = buffer.open(0)
+  buffer.write(a, 0, ["a", "b"], join, key: 1)
+  buffer.write(a, 4, ["c"], join, key: 1)
+  expect peeked(buffer, [0, 1, 2, 3, 4]) == ["a", "b", none, none, "c"]
+  buffer.write(a, 1, ["x"], join, key: 1)
+  buffer.close(a)
+  expect released(edit buffer) == [("a", 1.0, 1), ("x", 1.0, 1)]
+}
+
+// The block starts with every fault that it can have, and loses one at each step.
+test "an empty block under a key is refused as a withdrawal is, and then for its weights" {
+  var buffer = Buffer<Text>.new(8)
+  (closed, a) = (buffer.open(2), buffer.open(2))
+  buffer.close(closed)
+  buffer.write(a, 2, ["a"], join, key: 1)
+  expect buffer.write(closed, 1, [], join, :per_value([1.0]), key: 1) fails :closed_writer
+  expect buffer.write(a, 1, [], join, :per_value([1.0]), key: 1) fails :broken_promise(2)
+  expect buffer.write(a, 2, [], join, :per_value([1.0]), key: 1) fails :wrong_weight_count
+  expect buffer.write(a, 2, [], join, :uniform(F64.infinity()), key: 1) fails :weight_not_finite
+  expect buffer.write(a, Int.max_value(), [], join, key: 1) succeeds
+  expect peeked(buffer, [2]) == ["a"]
+}
+
+test "a closed writer's keyed values lengthen the stream, when another's further ones are removed" {
+  var buffer = Buffer<Text>.new(8)
+  (a, b) = (buffer.open(0), buffer.open(0))
+  buffer.write(a, 1, ["a"], join, key: 1)
+  buffer.write(b, 1, ["p", "q", "r"], join, key: 1)
+  buffer.close(a)
+  buffer.write(b, 0, [], join, key: 1)
+  buffer.close(b)
+  expect buffer.finished_before() == 2
+  expect released(edit buffer) == [(none, 0.0, 0), ("a", 1.0, 1)]
+}
