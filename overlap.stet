@@ -234,7 +234,21 @@ pub fn Buffer.write(
   if key is none { @end = max(@end, at + values.size) }
 }
 
-// Removes all that the key holds at `from` and after, and returns how many values went.
+// Removes all that the writer's key holds at `from` and after, and returns how many values went.
+// `from` is the writer's promise by default. Pass the same `combine` as to `write`.
+pub fn Buffer.withdraw(
+  edit self,
+  writer: Writer,
+  key: Int,
+  combine: pure fn(T, T) -> T,
+  from: Int? = none,
+) -> ignorable Size fails Refusal {
+  promise = @promise_of(writer) else fail :closed_writer
+  first = from else promise
+  if first < promise { fail :broken_promise(promise) }
+  @remove(WriterKey { writer, number: key }, first, combine)
+}
+
 fn Buffer.remove(edit self, key: WriterKey, from: Int, combine: pure fn(T, T) -> T) -> Size {
   var removed: Size = 0
   while @keys.remove_last(key, from, combine) is some((position, remains)) {

@@ -77,3 +77,73 @@ test "a closed writer's keyed values lengthen the stream, when another's further
   expect buffer.finished_before() == 2
   expect released(edit buffer) == [(none, 0.0, 0), ("a", 1.0, 1)]
 }
+
+test "a withdrawal leaves no trace in a float's last bits, or in the weight" {
+  var buffer = Buffer<F64>.new(8)
+  a = buffer.open(0)
+  buffer.write(a, 0, [0.1], (x, y) => x + y)
+  buffer.write(a, 0, [0.2, 0.2], (x, y) => x + y, :uniform(1e300), key: 1)
+  expect buffer.withdraw(a, 1, (x, y) => x + y) == 2
+  buffer.promise(a, 2)
+  expect released(edit buffer) == [(0.1, 1.0, 1), (none, 0.0, 0)]
+}
+
+fn subtract(earlier: Int, new: Int) -> Int { earlier - new }
+
+test "what remains is combined in order of arrival, even by subtraction" {
+  var buffer = Buffer<Int>.new(8)
+  a = buffer.open(0)
+  buffer.write(a, 0, [10], subtract, key: 1)
+  buffer.write(a, 0, [3], subtract, key: 2)
+  buffer.write(a, 0, [2], subtract)
+  buffer.write(a, 0, [1], subtract, key: 3)
+  expect buffer.peek(0) == Output<Int> { position: 0, value: 4, weight: 4.0, count: 4 }
+  buffer.withdraw(a, 2, subtract)
+  expect buffer.peek(0) == Output<Int> { position: 0, value: 7, weight: 3.0, count: 3 }
+  buffer.withdraw(a, 1, subtract)
+  expect buffer.peek(0) == Output<Int> { position: 0, value: 1, weight: 2.0, count: 2 }
+}
+
+test "nothing before the writer's promise can be revised or withdrawn" {
+  var buffer = Buffer<Text>.new(8)
+  a = buffer.open(0)
+  buffer.write(a, 0, ["a", "b", "c", "d"], join, key: 1)
+  buffer.promise(a, 2)
+  expect buffer.withdraw(a, 1, join, from: 1) fails :broken_promise(2)
+  expect buffer.withdraw(a, 9, join, from: 1) fails :broken_promise(2)
+  expect buffer.write(a, 1, ["x"], join, key: 1) fails :broken_promise(2)
+  expect buffer.write(a, 1, [], join, key: 1) fails :broken_promise(2)
+  expect released(edit buffer) == [("a", 1.0, 1), ("b", 1.0, 1)]
+
+  expect buffer.withdraw(a, 1, join, from: 100) == 0
+  expect buffer.withdraw(a, 1, join) == 2
+  expect buffer.withdraw(a, 1, join) == 0
+  buffer.close(a)
+  expect released(edit buffer) == [] and buffer.position == 2
+}
+
+test "a key belongs to its writer, and can be used again" {
+  var buffer = Buffer<Text>.new(8), other = Buffer<Text>.new(8)
+  (a, b) = (buffer.open(0), buffer.open(0))
+  buffer.write(a, 0, ["a"], join, key: 7)
+  buffer.write(b, 0, ["b"], join, key: 7)
+  expect buffer.withdraw(a, 7, join) == 1
+  buffer.close(b)
+  expect buffer.withdraw(b, 7, join) fails :closed_writer
+  expect buffer.withdraw(other.open(0), 7, join) fails :closed_writer
+  buffer.write(a, 0, ["c"], join, key: 7)
+  buffer.close(a)
+  expect released(edit buffer) == [("b+c", 2.0, 2)]
+}
+
+test "keys and positions at the ends of Int don't overflow" {
+  (lowest, highest) = (Int.min_value(), Int.max_value())
+  (start, key) = (each(lowest, highest - 2), each(lowest, highest))
+  var buffer = Buffer<Text>.new(8, start)
+  a = buffer.open(start)
+  buffer.write(a, start, ["a", "b"], join, key: key)
+  expect buffer.withdraw(a, key, join, from: highest) == 0
+  expect buffer.withdraw(a, key, join, from: start + 1) == 1
+  buffer.close(a)
+  expect released(edit buffer) == [("a", 1.0, 1)]
+}
