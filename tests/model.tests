@@ -3,7 +3,7 @@ import math
 import overlap { Buffer, Output, Refusal, Weights, Writer }
 import random
 
-data Contribution { position: Int, value: Text, weight: F64 }
+data Contribution { writer: Int, key: Int?, position: Int, value: Text, weight: F64 }
 
 // A writer is an index into promises, where a closed one has none.
 data Model {
@@ -27,13 +27,31 @@ fn Model.promise(edit self, writer: Int, position: Int) {
   @every_promise.push(position)
 }
 
-fn Model.write(edit self, writer: Int, block: [Contribution], weight_count: Int) {
+fn Model.withdraw(edit self, writer: Int, key: Int, from: Int?) -> Int {
   promise = @promises[writer] else fail Refusal.closed_writer
+  first = from else promise
+  if first < promise { fail Refusal.broken_promise(promise) }
+  before = @contributions.size
+  @contributions.retain(item => item.writer != writer or item.key != key or item.position < first)
+  before - @contributions.size
+}
+
+fn Model.write(
+  edit self,
+  writer: Int,
+  key: Int?,
+  at: Int,
+  block: [Contribution],
+  weight_count: Int,
+) {
+  promise = @promises[writer] else fail Refusal.closed_writer
+  if key is not none and at < promise { fail Refusal.broken_promise(promise) }
   if block.any(item => item.position < promise) { fail Refusal.broken_promise(promise) }
   limit = @position + @capacity
   if block.any(item => item.position >= limit) { fail Refusal.over_capacity(limit) }
   if weight_count != block.size { fail Refusal.wrong_weight_count }
   if block.any(item => not item.weight.is_finite()) { fail Refusal.weight_not_finite }
+  if key is some(number) { _ = @withdraw(writer, number, at) }
   @contributions.extend(block)
 }
 
@@ -46,9 +64,14 @@ fn Model.is_finished(self, position: Int) -> Bool {
 
 fn Model.output(self, position: Int) -> Output<Text> {
   items = @contributions.filter(item => item.position == position)
+  var value: Text? = none
+  for item in items {
+    value = if value is some(earlier) { join(earlier, item.value) } else { item.value }
+  }
+
   Output {
     position,
-    value: if items.is_empty() { none } else { items.map(item => item.value).join("+") },
+    value,
     weight: math.exact_sum(items.map(item => item.weight)),
     count: items.size,
   }
@@ -75,9 +98,20 @@ fn refusal_of(call: fn() fails Refusal) -> Refusal? {
   none
 }
 
-// Joining text is neither commutative nor idempotent, so a value shows exactly what went into it.
-// Each position is drawn from just around the buffer, so that many calls are refused and many not.
+// This is neither associative, commutative nor idempotent, so a value shows exactly what went into
+// it.
+fn join(earlier: Text, new: Text) -> Text { "({earlier}+{new})" }
+
 test "it agrees with the model, whatever the writers do" (seed: u64) {
+  compare_with_model(seed, keys: 0, steps: 150)
+}
+
+test "it agrees with the model when writers revise and withdraw" (seed: u64) {
+  compare_with_model(seed, keys: each(1, 4), steps: 250)
+}
+
+// Each position is drawn from just around the buffer, so that many calls are refused and many not.
+fn compare_with_model(seed: u64, keys: Size, steps: Size) {
   var rng = random.new(seed)
   capacity = rng.below(12)
   start = rng.below(20) - 15
@@ -86,10 +120,11 @@ test "it agrees with the model, whatever the writers do" (seed: u64) {
   model.open(start)
   var other_buffer = Buffer<Text>.new(capacity, start)
 
-  for step in 0..150 {
+  for step in 0..steps {
     writer = writers.size - 1 - rng.below(min(writers.size, 3))
     at = model.position - 1 + rng.below(capacity + 4)
-    match rng.below(13) {
+    key: Int? = if keys == 0 or rng.below(4) == 0 { none } else { rng.below(keys) }
+    match rng.below(if keys == 0 { 13 } else { 20 }) {
       0 => {
         refusal = refusal_of(() => writers.push(buffer.open(at)))
         expect refusal == refusal_of(() => model.open(at))
@@ -113,12 +148,26 @@ test "it agrees with the model, whatever the writers do" (seed: u64) {
         // them.
         foreign = other_buffer.open(start)
         expect buffer.promise(foreign, at) fails :closed_writer
-        expect buffer.write(foreign, at, ["foreign"], (a, b) => a + b) fails :closed_writer
+        expect buffer.write(foreign, at, ["foreign"], join, key: key) fails :closed_writer
+        expect buffer.withdraw(foreign, key else 0, join) fails :closed_writer
         buffer.close(foreign)
+      }
+      13 | 14 => {
+        number = key else keys  // Nothing is ever written under that one.
+        from: Int? = if rng.below(3) == 0 { none } else { at }
+        var removed = 0, expected = 0
+        refusal = refusal_of(() => {
+          removed = buffer.withdraw(writers[writer], number, join, from)
+        })
+
+        expect refusal == refusal_of(() => { expected = model.withdraw(writer, number, from) })
+        expect removed == expected
       }
       else => {
         block = List.filled_by(rng.below(5), index => {
           Contribution {
+            writer,
+            key,
             position: at + index,
             value: "{step}.{index}",
             weight: random_weight(edit rng),
@@ -129,10 +178,10 @@ test "it agrees with the model, whatever the writers do" (seed: u64) {
         var weights = block.map(item => item.weight)
         if rng.below(12) == 0 { weights.push(1.0) }
         refusal = refusal_of(() => {
-          buffer.write(writers[writer], at, values, (a, b) => "{a}+{b}", :per_value(weights))
+          buffer.write(writers[writer], at, values, join, :per_value(weights), key)
         })
 
-        expect refusal == refusal_of(() => model.write(writer, block, weights.size))
+        expect refusal == refusal_of(() => model.write(writer, key, at, block, weights.size))
       }
     }
 
