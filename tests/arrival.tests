@@ -37,7 +37,7 @@ test "shuffling the blocks doesn't change the output" (seed: u64) {
   expect written_in_order(blocks) == expected
 }
 
-shared port SharedMixer = Mixer { open, offer, finish, outputs_so_far }
+shared port SharedMixer = Mixer { open, offer, replace_all, finish, outputs_so_far }
 
 type Mixer { buffer: Buffer<Int>, outputs: List<Output<Int>> = [] }
 
@@ -54,6 +54,10 @@ fn Mixer.offer(edit self, writer: Writer, block: Block) -> Bool {
   }
 
   true
+}
+
+fn Mixer.replace_all(edit self, writer: Writer, block: Block) {
+  revise(edit @buffer, writer, 1, block) catch e { panic("{e}") }
 }
 
 fn Mixer.finish(edit self, writer: Writer) {
@@ -92,4 +96,58 @@ test "tasks that race through a small buffer get the output of a single writer" 
   }
 
   expect SharedMixer.outputs_so_far() == expected
+}
+
+// An empty block stands for a withdrawal.
+fn revise(edit buffer: Buffer<Int>, writer: Writer, key: Int?, block: Block) {
+  if key is some(number) and block.values.is_empty() {
+    buffer.withdraw(writer, number, add, block.at)
+  } else {
+    buffer.write(writer, block.at, block.values, add, :per_value(block.weights), key)
+  }
+}
+
+// Each of two writers has two keys and some blocks with none, which makes six lanes. A turn takes
+// the next block of one lane.
+fn revised_in_turns(lanes: [List<Block>], turns: [Int]) -> List<Output<Int>> {
+  var buffer = Buffer<Int>.new(1000), taken = List.filled(lanes.size, 0)
+  writers = [buffer.open(0), buffer.open(0)]
+  keys: List<Int?> = [1, 2, none]
+  for lane in turns {
+    revise(edit buffer, writers[lane % 2], keys[lane / 2], lanes[lane][taken[lane]])
+    taken[lane] += 1
+  }
+
+  for writer in writers { buffer.close(writer) }
+  buffer.release().list()
+}
+
+test "order only matters among the calls under one writer's one key" (seed: u64) {
+  var rng = random.new(seed)
+  var lanes = List.filled_by(6, _ => List.filled_by(5, _ => random_block(edit rng, rng.below(12))))
+  var turns = List.filled_by(30, index => index % 6)
+  expected = revised_in_turns(lanes, turns)
+  rng.shuffle(edit turns)
+  for edit unkeyed in lanes[4..] { rng.shuffle(edit unkeyed) }
+  expect revised_in_turns(lanes, turns) == expected
+}
+
+test "tasks that race to revise the same key get the output of their final blocks" (seed: u64)
+    with SharedMixer = Mixer { buffer: Buffer.new(capacity) } {
+  var rng = random.new(seed)
+  plans = List.filled_by(4, _ => {
+    List.filled_by(6, _ => (random_block(edit rng, 0), Duration.from_ms(1 + rng.below(20))))
+  })
+
+  writers = plans.map(_ => SharedMixer.open())
+  _ = tasks.map_index(plans.size, index => {
+    for (block, delay) in plans[index] {
+      _ = tasks.sleep(delay)
+      SharedMixer.replace_all(writers[index], block)
+    }
+
+    SharedMixer.finish(writers[index])
+  })
+
+  expect SharedMixer.outputs_so_far() == written_in_order(plans.map(plan => plan[5].0))
 }
