@@ -1,6 +1,7 @@
 // Keeps track of what each key holds. It only has the unreleased positions that hold a keyed value,
-// and the keys that hold one, so it's empty in a program that uses no keys.
+// and the keys that hold one.
 
+import hint
 import ./cells { Cell }
 import ./history { Entry, History, WriterKey }
 
@@ -12,8 +13,6 @@ pub type Keys<T: Owned + Copy> {
 }
 
 pub fn Keys.new() -> Keys<T> { Keys { histories: Map(), positions: Map() } }
-
-pub fn Keys.is_empty(self) -> Bool { @histories.is_empty() }
 
 // Takes note of a value that's about to be added to `cell`. If it has a key, that must hold nothing
 // at this position or after.
@@ -47,8 +46,13 @@ pub fn Keys.remove_last(
   (position, cell)
 }
 
-// Forgets a position that's being released. Those before it must have been forgotten.
-pub fn Keys.forget(edit self, position: Int) {
+// Forgets the positions that are being released. Those before them must have been forgotten.
+pub fn Keys.forget_range(edit self, start: Int, end: Int) {
+  hint.no_inline()
+  for position in start..end { @forget(position) }
+}
+
+fn Keys.forget(edit self, position: Int) {
   history = @histories.swap_remove(position) else return
   for entry in history.entries {
     key = entry.key else continue

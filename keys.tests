@@ -27,7 +27,7 @@ test "a key's values are removed from the furthest back, as far as they're asked
 test "a value with no key is only kept where there's a keyed one" {
   var keys = Keys<Int>.new()
   record_one(edit keys, 0, none)
-  expect keys.is_empty()
+  expect keys.histories.is_empty()
 }
 
 test "nothing is kept of a key whose values were all removed or released" {

@@ -4,6 +4,7 @@
 pub module
 
 import clock { random_id }
+import hint
 import ./cells { Cell }
 import ./history { Entry, WriterKey }
 import ./keys { Keys }
@@ -52,7 +53,8 @@ pub type Buffer<T: Owned + Copy> {
   writers: Writers,
   // The first cell is for `position`. They only reach as far as something has been written.
   cells: Deque<Cell<T>>,
-  keys: Keys<T>,
+  // This is none until a key is used, so that other programs' buffers stay small and quick to make.
+  keys: Box<Keys<T>>?,
 }
   claim @cells.size <= @capacity and @position + @cells.size <= Int.max_value()
   claim @position <= @end
@@ -116,7 +118,7 @@ pub fn Buffer.new(capacity: Size, start: Int = 0) -> Buffer<T> {
     end: start,
     writers: Writers.new(),
     cells: Deque(),
-    keys: Keys.new(),
+    keys: none,
   }
 }
 
@@ -205,12 +207,8 @@ pub fn Buffer.write(
     @cells.push_back(Cell {})
   }
 
-  // This is a pass of its own, so that a program with no keys pays nothing for each value.
-  if key is not none or not @keys.is_empty() {
-    for index, value in values {
-      entry = Entry { key: writer_key, value, weight: weights.at(index) }
-      @keys.record(at + index, @cells[offset + index], entry)
-    }
+  if key is not none or @keys is not none {
+    record_block(edit @keys, @cells, offset, at, values, weights, writer_key)
   }
 
   spec grown = @cells.size
@@ -234,6 +232,26 @@ pub fn Buffer.write(
   if key is none { @end = max(@end, at + values.size) }
 }
 
+// Tells `keys` of a block that's about to be added to the cells from `offset` on. This and the
+// other work for keys are kept out of line, or they'd slow down the small calls of programs with no
+// keys.
+fn record_block<T: Owned + Copy>(
+  edit keys: Box<Keys<T>>?,
+  cells: Deque<Cell<T>>,
+  offset: Int,
+  at: Int,
+  values: [T],
+  weights: Weights,
+  key: WriterKey?,
+) {
+  hint.no_inline()
+  if keys is none { keys = Box.of(Keys.new()) }
+  edit known = keys else panic("they were just made")
+  for index, value in values {
+    known.record(at + index, cells[offset + index], Entry { key, value, weight: weights.at(index) })
+  }
+}
+
 // Removes all that the writer's key holds at `from` and after, and returns how many values went.
 // `from` is the writer's promise by default. Pass the same `combine` as to `write`.
 pub fn Buffer.withdraw(
@@ -250,8 +268,10 @@ pub fn Buffer.withdraw(
 }
 
 fn Buffer.remove(edit self, key: WriterKey, from: Int, combine: pure fn(T, T) -> T) -> Size {
+  hint.no_inline()
+  edit keys = @keys else return 0
   var removed: Size = 0
-  while @keys.remove_last(key, from, combine) is some((position, remains)) {
+  while keys.remove_last(key, from, combine) is some((position, remains)) {
     @cells[position - @position] = remains
     removed += 1
   }
@@ -366,9 +386,7 @@ pub fn Buffer.release(edit self, limit: Size? = none) -> Released<T> {
     cells.push_back(@cells.pop_front() else panic("the cells were counted"))
   }
 
-  if not @keys.is_empty() {
-    for position in start..start + stored { @keys.forget(position) }
-  }
+  if edit @keys is some(keys) { keys.forget_range(start, start + stored) }
 
   @position = end
   Released { start, end, cells }
