@@ -1,0 +1,86 @@
+// Runs one long job that uses keys, and checks its output. test/cost.py compares the memory and
+// the time of small runs and large ones.
+import overlap { Buffer }
+
+fn add(a: Int, b: Int) -> Int { a + b }
+
+// Each round writes a block under a fresh key, revises it, and releases one position.
+fn fresh_keys(rounds: Int) {
+  var buffer = Buffer<Int>.new(8)
+  writer = buffer.open(0)
+  for n in 0..rounds {
+    buffer.write(writer, n, [1, 1, 1, 1], add, key: n)
+    buffer.write(writer, n, [2, 2, 2, 2], add, key: n)
+    buffer.promise(writer, n + 1)
+    outputs = buffer.release().list()
+    count = min(n + 1, 4)
+    check(outputs.size == 1 and outputs[0].value == 2 * count)
+    check(outputs[0].weight == F64(count) and outputs[0].count == count)
+  }
+}
+
+// Each round writes under a fresh key and withdraws it, and nothing is released.
+fn withdrawn_keys(rounds: Int) {
+  var buffer = Buffer<Int>.new(8)
+  writer = buffer.open(0)
+  for n in 0..rounds {
+    buffer.write(writer, 0, [1, 1, 1, 1], add, key: n)
+    check(buffer.withdraw(writer, n, add) == 4)
+  }
+}
+
+// One key is revised at the same place, between blocks that have no key.
+fn one_key(rounds: Int) {
+  var buffer = Buffer<Int>.new(8)
+  writer = buffer.open(0)
+  for n in 0..rounds {
+    buffer.write(writer, 0, [n, n, n, n], add, key: 1)
+    buffer.write(writer, 0, [1, 1, 1, 1], add)
+    check(buffer.peek(3)?.value == 2 * n + 1)
+  }
+}
+
+// One key is revised as the stream moves on, so it always holds something.
+fn one_moving_key(rounds: Int) {
+  var buffer = Buffer<Int>.new(8)
+  writer = buffer.open(0)
+  for n in 0..rounds {
+    buffer.write(writer, n, [n, n, n, n], add, key: 1)
+    buffer.promise(writer, n + 1)
+    check(buffer.release().list()[0].value == n)
+  }
+}
+
+// One key holds a value on each side of many other keys, and both are revised. Returns the time
+// that those rounds took.
+fn among_keys(others: Size, rounds: Int) -> Duration {
+  var buffer = Buffer<Int>.new(2 * others + 2)
+  writer = buffer.open(0)
+  for n in 1..=others { buffer.write(writer, n, [1], add, key: n) }
+
+  start = Clock.monotonic()
+  for n in 0..rounds {
+    buffer.write(writer, 0, [n], add, key: 0)
+    check(buffer.peek(2 * others + 1)?.count == 0)
+    buffer.write(writer, 2 * others + 1, [n], add, key: 0)
+  }
+
+  Clock.monotonic() - start
+}
+
+fn check(is_right: Bool) {
+  if not is_right { panic("the output is wrong") }
+}
+
+fn main() {
+  [job, argument] = Env.args() else panic("usage: keys JOB SIZE")
+  size = argument.to_int() else panic("the size isn't a number")
+  match job {
+    "fresh" => fresh_keys(size)
+    "withdrawn" => withdrawn_keys(size)
+    "one" => one_key(size)
+    "moving" => one_moving_key(size)
+    "among" => Console.print("{among_keys(size, rounds: 1_000_000).float_seconds()}")
+    else => panic("there's no such job")
+  }
+}

@@ -1,0 +1,35 @@
+#!/usr/bin/env python3
+# Checks that keys take bounded memory, and that a revision isn't slowed by keys elsewhere.
+import os, shutil, subprocess, sys, tempfile
+
+
+def run(*command):
+    return subprocess.run(command, check=True, capture_output=True, text=True, timeout=120)
+
+
+def peak_kb(job, rounds):
+    return int(run("time", "-f", "%M", program, job, str(rounds)).stderr)
+
+
+def seconds_among(others):
+    return min(float(run(program, "among", str(others)).stdout) for _ in range(3))
+
+
+# A child of Python would count Python's memory in its peak, and one of GNU time doesn't.
+if not shutil.which("time"):
+    with open(os.environ["SKIP_FILE"], "w") as reason:
+        reason.write("it needs GNU time")
+    sys.exit(0)
+
+with tempfile.TemporaryDirectory() as folder:
+    program = os.path.join(folder, "keys")
+    run("stet", "build", "bench/keys.stet", "-o", program)
+
+    for job in ["fresh", "withdrawn", "one", "moving"]:
+        short, long = peak_kb(job, 50_000), peak_kb(job, 5_000_000)
+        assert long < short + 2048, f"{job}: {short} KB grew to {long} KB"
+
+    # The factor allows for a busy machine. Visiting the other keys would take thousands of times
+    # as long.
+    few, many = seconds_among(10), seconds_among(200_000)
+    assert many < 5 * few, f"revising took {few} s among few keys, and {many} s among many"
