@@ -4,7 +4,14 @@ import ./counts { one_more }
 import ./total { Total }
 
 // What has been written so far at a position that's still in the buffer.
-pub data Cell<T: Owned + Copy> { value: T? = none, weight: Total = Total.new(), count: Size = 0 }
+pub type Cell<T: Owned + Copy> {
+  pub readonly value: T?,
+  pub readonly weight: Total,
+  pub readonly count: Size,
+}
+  claim @count > 0 or @value is none and identical(@weight, Total.new())
+
+pub fn Cell.hole() -> Cell<T> { Cell { value: none, weight: Total.new(), count: 0 } }
 
 pub fn Cell.add(edit self, value: T, weight: F64, combine: pure fn(T, T) -> T) {
   claim @has_added(old self, value, weight, combine)

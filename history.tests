@@ -8,7 +8,7 @@ fn key(number: Int) -> WriterKey {
 }
 
 test "what remains is combined in order of arrival" {
-  var history = History<Text>.new(Cell {})
+  var history = History<Text>.new(Cell.hole())
   history.add(Entry { key: key(1), value: "a", weight: 0.1 })
   history.add(Entry { key: key(2), value: "b", weight: 1e300 })
   history.add(Entry { key: none, value: "c", weight: 0.2 })
@@ -21,7 +21,7 @@ test "what remains is combined in order of arrival" {
 }
 
 test "removing the only value leaves a hole" {
-  var history = History<Text>.new(Cell {})
+  var history = History<Text>.new(Cell.hole())
   history.add(Entry { key: key(1), value: "a", weight: 2.0 })
   history.remove(key(1), join)
   cell = history.combined(join)
@@ -29,7 +29,7 @@ test "removing the only value leaves a hole" {
 }
 
 test "values with no key aren't kept apart once no keyed value is before them" {
-  var history = History<Text>.new(Cell {})
+  var history = History<Text>.new(Cell.hole())
   for (number, value) in [(1, "a"), (2, "b")] {
     history.add(Entry { key: key(number), value, weight: 1.0 })
     history.add(Entry { key: none, value: value + "'", weight: 1.0 })

@@ -4,19 +4,47 @@
 import hint
 import ./cells { Cell }
 import ./history { Entry, History, WriterKey }
+import ./places { Place }
 
 pub type Keys<T: Owned + Copy> {
+  // The positions before this one have been released.
+  pub readonly start: Int,
   histories: Map<Int, History<T>>,
   // Where each key holds a value, in ascending order. A removal takes positions off the back, and
   // a release takes them off the front.
   positions: Map<WriterKey, Deque<Int>>,
 }
+  claim every position, history in @histories {
+    position >= @start
+      and history.entries.size > 0
+      and every key: WriterKey { history.count_of(key) <= 1 }
+  }
+  claim every _, held in @positions { held.size > 0 and is_ascending(held.items()) }
+  claim every key: WriterKey {
+    every position: Int { @holds(key, position) == @held_by(key).has(position) }
+  }
 
-pub fn Keys.new() -> Keys<T> { Keys { histories: Map(), positions: Map() } }
+pub fn Keys.new(start: Int) -> Keys<T> {
+  claim result.start == start and every position: Int { result.history(position) is none }
 
-// Takes note of a value that's about to be added to `cell`. If it has a key, that must hold nothing
-// at this position or after.
+  Keys { start, histories: Map(), positions: Map() }
+}
+
+// Whether all that the key holds is before this position.
+pub fn Keys.ends_before(self, key: WriterKey, position: Int) -> Bool {
+  claim result == @holds_nothing_from(key, position)
+
+  held = @positions.get(key) else return true
+  prove @holds(key, held[held.size - 1])
+  held[held.size - 1] < position
+}
+
+// Takes note of a value that's about to be added to `cell`.
 pub fn Keys.record(edit self, position: Int, cell: Cell<T>, take entry: Entry<T>) {
+  require position >= @start and if entry.key is some(key) { @ends_before(key, position) }
+  claim Place { cell, history: (old self).history(position) }.is_noted_in(@history(position), entry)
+  claim @has_same_others(old self, position) and @start == old @start
+
   if entry.key is some(key) {
     @positions.get_or_insert(key, Deque()).push_back(position)
     if not @histories.has(position) { @histories[position] = History.new(cell) }
@@ -33,31 +61,120 @@ pub fn Keys.remove_last(
   from: Int,
   combine: pure fn(T, T) -> T,
 ) -> (Int, Cell<T>)? {
+  claim @start == old @start
+  claim match result {
+    some((position, cell)) => position >= from
+      and (old self).history(position) is some(before)
+      and before.has(key)
+      and Place { cell, history: @history(position) }.is_left_of(before, key, combine)
+      and (cell.count > 0 or @history(position) is none)
+      and @has_same_others(old self, position)
+      and @holds_nothing_from(key, position)
+    none => identical(self, old self) and @holds_nothing_from(key, from)
+  }
+
   edit held = try @positions.get(key)
   position = held[held.size - 1]
   if position < from { return none }
   held.pop_back()
   if held.is_empty() { @positions.swap_remove(key) }
+  prove every other: WriterKey {
+    if other != key { @held_by(other) == (old self).held_by(other) }
+  }
+
+  prove every other: Int {
+    @held_by(key).has(other) == (other != position and (old self).held_by(key).has(other))
+  }
+
+  prove every other in @held_by(key) { other < position }
+  prove (old self).holds(key, position)
 
   edit history = @histories[position]
   history.remove(key, combine)
   cell = history.combined(combine)
   if history.entries.is_empty() { @histories.swap_remove(position) }
+  prove @has_same_others(old self, position)
+  prove every other: WriterKey {
+    @holds(other, position) == (other != key and (old self).holds(other, position))
+  }
+
   (position, cell)
 }
 
-// Forgets the positions that are being released. Those before them must have been forgotten.
-pub fn Keys.forget_range(edit self, start: Int, end: Int) {
+// Forgets the positions that are being released.
+pub fn Keys.forget_before(edit self, end: Int) {
+  require end >= @start
+  claim @start == end and every position in end..=Int.max_value() {
+    identical(@history(position), (old self).history(position))
+  }
+
   hint.no_inline()
-  for position in start..end { @forget(position) }
+  while @start < end and not @histories.is_empty() {
+    invariant @start <= end and every position in end..=Int.max_value() {
+      identical(@history(position), (old self).history(position))
+    }
+
+    decreases end - @start
+
+    @forget_first()
+  }
+
+  @start = end
 }
 
-fn Keys.forget(edit self, position: Int) {
+fn Keys.forget_first(edit self) {
+  require @start < Int.max_value()
+  claim @start == old @start + 1 and @has_same_others(old self, old @start)
+
+  position = @start
+  @start += 1
   history = @histories.swap_remove(position) else return
-  for entry in history.entries {
+  for index, entry in history.entries {
+    invariant every _, held in @positions { held.size > 0 }
+    invariant every key: WriterKey {
+      before = (old self).held_by(key)
+      is_done = history.entries[..index].count(done => done.key == key) > 0
+      if is_done {
+        before.size > 0 and before[0] == position and @held_by(key) == before[1..]
+      } else {
+        @held_by(key) == before
+      }
+    }
+
     key = entry.key else continue
     edit held = @positions[key]
     held.pop_front()
     if held.is_empty() { @positions.swap_remove(key) }
+  }
+}
+
+// The claims are written in terms of these definitions, which are never compiled.
+
+pub spec fn Keys.history(self, position: Int) -> History<T>? { @histories.get(position) }
+
+pub spec fn Keys.holds(self, key: WriterKey, position: Int) -> Bool {
+  @history(position) is some(history) and history.has(key)
+}
+
+pub spec fn Keys.holds_nothing_from(self, key: WriterKey, from: Int) -> Bool {
+  every position: Int {
+    if position >= from { not @holds(key, position) }
+  }
+}
+
+// Whether every position but this one is as it was before.
+pub spec fn Keys.has_same_others(self, before: Keys<T>, position: Int) -> Bool {
+  every other: Int {
+    other == position or identical(@history(other), before.history(other))
+  }
+}
+
+spec fn Keys.held_by(self, key: WriterKey) -> [Int] {
+  if @positions.get(key) is some(held) { held.items() } else { [] }
+}
+
+spec fn is_ascending(positions: [Int]) -> Bool {
+  every later in 0..positions.size {
+    every earlier in 0..later { positions[earlier] < positions[later] }
   }
 }

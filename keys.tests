@@ -8,11 +8,11 @@ fn key(number: Int) -> WriterKey {
 }
 
 fn record_one(edit keys: Keys<Int>, position: Int, key: WriterKey?) {
-  keys.record(position, Cell {}, Entry { key, value: 1, weight: 1.0 })
+  keys.record(position, Cell.hole(), Entry { key, value: 1, weight: 1.0 })
 }
 
 test "a key's values are removed from the furthest back, as far as they're asked for" {
-  var keys = Keys<Int>.new()
+  var keys = Keys<Int>.new(start: -3)
   for position in [-3, 0, 1000] { record_one(edit keys, position, key(1)) }
   record_one(edit keys, 0, key(2))
   record_one(edit keys, 0, none)
@@ -25,22 +25,22 @@ test "a key's values are removed from the furthest back, as far as they're asked
 }
 
 test "a value with no key is only kept where there's a keyed one" {
-  var keys = Keys<Int>.new()
+  var keys = Keys<Int>.new(start: -3)
   record_one(edit keys, 0, none)
   expect keys.histories.is_empty()
 }
 
 test "nothing is kept of a key whose values were all removed or released" {
-  var keys = Keys<Int>.new()
+  var keys = Keys<Int>.new(start: -3)
   for position in 0..2 {
     for number in 0..2 { record_one(edit keys, position, key(number)) }
     record_one(edit keys, position, none)
   }
 
-  keys.forget(0)
+  keys.forget_before(1)
   expect keys.histories.keys() == [1] and keys.positions.size == 2
   if each(true, false) {
-    keys.forget(1)
+    keys.forget_before(Int.max_value())
   } else {
     for number in 0..2 { expect keys.remove_last(key(number), 1, add) is not none }
   }

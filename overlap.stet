@@ -6,8 +6,9 @@ pub module
 import clock { random_id }
 import hint
 import ./cells { Cell }
-import ./history { Entry, WriterKey }
+import ./history { Entry, History, WriterKey }
 import ./keys { Keys }
+import ./places { Place, steps_make_an_edit }
 import ./total { Total }
 import ./writers { Writers }
 
@@ -57,8 +58,13 @@ pub type Buffer<T: Owned + Copy> {
   keys: Box<Keys<T>>?,
 }
   claim @cells.size <= @capacity and @position + @cells.size <= Int.max_value()
-  claim @position <= @end
+  claim @position <= @end and if @keys is some(known) { known.start == @position }
   claim if @writers.earliest_promise() is none { @position + @cells.size <= @end }
+
+  // Nothing is remembered of a position that's released, or that has no value left.
+  claim every position: Int {
+    if history_in(@keys, position) is not none { cell_at(@cells, position - @position).count > 0 }
+  }
 
   // No open writer can add to a position that has been released.
   claim every writer: Writer {
@@ -99,7 +105,7 @@ pub Released<T> is Iterator {
     }
 
     if @start == @end { return none }
-    cell = @cells.pop_front() else Cell {}
+    cell = @cells.pop_front() else Cell.hole()
     @start += 1
     output_of(cell, @start - 1)
   }
@@ -110,7 +116,9 @@ pub fn Buffer.new(capacity: Size, start: Int = 0) -> Buffer<T> {
   claim result.position == start and result.capacity == capacity
   claim result.end == start
   claim every writer: Writer { result.promise_of(writer) is none }
-  claim every position: Int { result.cell(position).is_hole() }
+  claim every position: Int {
+    result.cell(position).is_hole() and result.place(position).history is none
+  }
 
   Buffer {
     capacity,
@@ -180,75 +188,176 @@ pub fn Buffer.write(
   claim identical(self, Buffer { ..old self, end: @end, cells: @cells, keys: @keys })
   claim if succeeds and key is none {
     every position: Int {
-      if at <= position < at + values.size {
-        @cell(position).has_added(
-          (old self).cell(position),
-          values[position - at],
-          weights.of(position - at),
-          combine,
-        )
+      if entry_at(position, at, values, weights, none) is some(entry) {
+        @place(position).has_added((old self).place(position), entry, combine)
       } else {
-        identical(@cell(position), (old self).cell(position))
+        identical(@place(position), (old self).place(position))
       }
+    }
+  }
+
+  // Outside the block, it only touches what this writer's key holds from `at` on.
+  spec revised = if key is some(number) { some(WriterKey { writer, number }) } else { none }
+  claim every position: Int {
+    before = (old self).place(position)
+    is_touched =
+      at <= position and (position < at + values.size or revised is some(own) and before.has(own))
+    if not is_touched { identical(@place(position), before) }
+  }
+
+  // Each position is as if the values that it removes had never been written.
+  claim if succeeds {
+    every position: Int {
+      @place(position).is_edit_of(
+        (old self).place(position),
+        key_at(position, at, revised),
+        entry_at(position, at, values, weights, revised),
+        combine,
+      )
     }
   }
 
   if @refusal(writer, at, values.size, key) is some(reason) { fail reason }
   if weights.refusal(values.size) is some(reason) { fail reason }
   writer_key = key.map(number => WriterKey { writer, number })
-  if writer_key is some(revised) { _ = @remove(revised, at, combine) }
-  if values.is_empty() { return }
-
-  offset = at - @position
-  while @cells.size < offset + values.size {
-    invariant @cells.size >= (old @cells).size
-    invariant every slot in 0..@cells.size { identical(@cells[slot], cell_at(old @cells, slot)) }
-
-    @cells.push_back(Cell {})
+  if writer_key is some(own) { _ = @remove(own, at, combine) }
+  spec between = self
+  if not values.is_empty() {
+    add_block(edit @cells, edit @keys, @position, at, values, weights, writer_key, combine)
+    if key is none { @end = max(@end, at + values.size) }
   }
 
-  if key is not none or @keys is not none {
-    record_block(edit @keys, @cells, offset, at, values, weights, writer_key)
+  prove every position: Int {
+    if entry_at(position, at, values, weights, revised) is some(entry) {
+      @place(position).has_added(between.place(position), entry, combine)
+    } else {
+      identical(@place(position), between.place(position))
+    }
   }
 
-  spec grown = @cells.size
+  prove every position: Int {
+    @place(position).is_edit_of(
+      (old self).place(position),
+      key_at(position, at, revised),
+      entry_at(position, at, values, weights, revised),
+      combine,
+    )
+  } by {
+    steps_make_an_edit(
+      (old self).place(position),
+      between.place(position),
+      @place(position),
+      key_at(position, at, revised),
+      entry_at(position, at, values, weights, revised),
+      combine,
+    )
+  }
+}
+
+// The first cell is for `start`.
+inline fn add_block<T: Owned + Copy>(
+  edit cells: Deque<Cell<T>>,
+  edit keys: Box<Keys<T>>?,
+  start: Int,
+  at: Int,
+  values: [T],
+  weights: Weights,
+  key: WriterKey?,
+  combine: pure fn(T, T) -> T,
+) {
+  require start <= at
+  claim cells.size == max(old cells.size, at - start + values.size)
+  claim if keys is some(known) { known.start == start }
+  claim every position: Int {
+    before = place_in(old cells, old keys, start, position)
+    after = place_in(cells, keys, start, position)
+    match entry_at(position, at, values, weights, key) {
+      some(entry) => after.has_added(before, entry, combine) and after.cell.count > 0
+      none => identical(after, before)
+    }
+  }
+
+  offset = at - start
+  while cells.size < offset + values.size {
+    invariant old cells.size <= cells.size <= max(old cells.size, offset + values.size)
+    invariant every slot in 0..cells.size { identical(cells[slot], cell_at(old cells, slot)) }
+
+    cells.push_back(Cell.hole())
+  }
+
+  if key is not none or keys is not none {
+    record_block(edit keys, start, cells, at, values, weights, key)
+  }
+
+  spec grown = cells.size
   for index, value in values {
     invariant every slot in 0..grown {
       if offset <= slot < offset + index {
-        @cells[slot].has_added(
-          cell_at(old @cells, slot),
+        cells[slot].has_added(
+          cell_at(old cells, slot),
           values[slot - offset],
           weights.of(slot - offset),
           combine,
         )
       } else {
-        identical(@cells[slot], cell_at(old @cells, slot))
+        identical(cells[slot], cell_at(old cells, slot))
       }
     }
 
-    @cells[offset + index].add(value, weights.at(index), combine)
+    cells[offset + index].add(value, weights.at(index), combine)
   }
-
-  if key is none { @end = max(@end, at + values.size) }
 }
 
-// Tells `keys` of a block that's about to be added to the cells from `offset` on. This and the
-// other work for keys are kept out of line, or they'd slow down the small calls of programs with no
-// keys.
+// Tells `keys` of a block that's about to be added to the cells, which begin at `start`. This and
+// the other work for keys are kept out of line, or they'd slow down the small calls of programs
+// with no keys.
 fn record_block<T: Owned + Copy>(
   edit keys: Box<Keys<T>>?,
+  start: Int,
   cells: Deque<Cell<T>>,
-  offset: Int,
   at: Int,
   values: [T],
   weights: Weights,
   key: WriterKey?,
 ) {
+  require start <= at
+    and if keys is some(known) {
+      known.start == start and if key is some(own) { known.ends_before(own, at) }
+    }
+
+  claim keys is some(known) and known.start == start
+  claim every position: Int {
+    if entry_at(position, at, values, weights, key) is some(entry) {
+      Place {
+        cell: cell_at(cells, position - start),
+        history: history_in(old keys, position),
+      }.is_noted_in(history_in(keys, position), entry)
+    } else {
+      identical(history_in(keys, position), history_in(old keys, position))
+    }
+  }
+
   hint.no_inline()
-  if keys is none { keys = Box.of(Keys.new()) }
+  if keys is none { keys = Box.of(Keys.new(start)) }
   edit known = keys else panic("they were just made")
   for index, value in values {
-    known.record(at + index, cells[offset + index], Entry { key, value, weight: weights.at(index) })
+    invariant known.start == start
+    invariant every position: Int {
+      if position < at + index and entry_at(position, at, values, weights, key) is some(entry) {
+        Place {
+          cell: cell_at(cells, position - start),
+          history: history_in(old keys, position),
+        }.is_noted_in(known.history(position), entry)
+      } else {
+        identical(known.history(position), history_in(old keys, position))
+      }
+    }
+
+    known.record(at + index, cells[at - start + index], Entry {
+      key,
+      value,
+      weight: weights.at(index),
+    })
   }
 }
 
@@ -261,19 +370,102 @@ pub fn Buffer.withdraw(
   combine: pure fn(T, T) -> T,
   from: Int? = none,
 ) -> ignorable Size fails Refusal {
+  claim match (old self).promise_of(writer) {
+    some(promise) => if from is some(first) and first < promise {
+      fails :broken_promise(promise)
+    } else {
+      succeeds
+    }
+    none => fails :closed_writer
+  }
+
+  claim if fails { identical(self, old self) }
+  claim identical(self, Buffer { ..old self, cells: @cells, keys: @keys })
+
+  // It only touches what this writer's key holds, and nothing before the writer's promise.
+  spec own = WriterKey { writer, number: key }
+  claim every position: Int {
+    before = (old self).place(position)
+    is_touched =
+      (old self).promise_of(writer) is some(promise) and position >= promise and before.has(own)
+    if not is_touched { identical(@place(position), before) }
+  }
+
+  claim if succeeds and (old self).promise_of(writer) is some(promise) {
+    result == (old self).count_held(own, from else promise)
+  }
+
+  // Each position is as if the values that it removes had never been written.
+  claim if succeeds and (old self).promise_of(writer) is some(promise) {
+    every position: Int {
+      @place(position).is_edit_of(
+        (old self).place(position),
+        key_at(position, from else promise, own),
+        none,
+        combine,
+      )
+    }
+  }
+
   promise = @promise_of(writer) else fail :closed_writer
   first = from else promise
   if first < promise { fail :broken_promise(promise) }
-  @remove(WriterKey { writer, number: key }, first, combine)
+  removed = @remove(WriterKey { writer, number: key }, first, combine)
+  prove every position: Int {
+    @place(position)
+      .is_edit_of((old self).place(position), key_at(position, first, own), none, combine)
+  } by {
+    steps_make_an_edit(
+      (old self).place(position),
+      @place(position),
+      @place(position),
+      key_at(position, first, own),
+      none,
+      combine,
+    )
+  }
+
+  removed
 }
 
 fn Buffer.remove(edit self, key: WriterKey, from: Int, combine: pure fn(T, T) -> T) -> Size {
+  claim identical(self, Buffer { ..old self, cells: @cells, keys: @keys })
+  claim holds_nothing_from(@keys, key, from) and result == (old self).count_held(key, from)
+  claim every position: Int {
+    if position >= from {
+      @place(position).has_removed((old self).place(position), key, combine)
+    } else {
+      identical(@place(position), (old self).place(position))
+    }
+  }
+
   hint.no_inline()
   edit keys = @keys else return 0
   var removed: Size = 0
+  spec var done = max(from, (old self).room_before())
   while keys.remove_last(key, from, combine) is some((position, remains)) {
+    invariant @cells.size == (old @cells).size
+      and from <= done <= max(from, (old self).room_before())
+      and @position <= done
+      and removed <= @capacity
+    invariant keys.start == @position
+    invariant keys.holds_nothing_from(key, done) and removed == (old self).count_held(key, done)
+    invariant every other: Int {
+      now = Place { cell: cell_at(@cells, other - @position), history: keys.history(other) }
+      (now.history is none or now.cell.count > 0)
+        and if other >= done {
+          now.has_removed((old self).place(other), key, combine)
+        } else {
+          identical(now, (old self).place(other))
+        }
+    }
+
+    decreases @capacity - removed
+
+    proof counts_one_more(old self, key, position, done)
     @cells[position - @position] = remains
     removed += 1
+    spec done = position
   }
 
   removed
@@ -338,12 +530,28 @@ pub fn Buffer.close(edit self, writer: Writer) {
 
   claim @promise_of(writer) is none and @writers.has_same_others(old @writers, writer)
   claim identical(self, Buffer { ..old self, writers: @writers, end: @end, cells: @cells })
+  claim every position: Int { identical(@place(position), (old self).place(position)) }
+
+  // When the last writer closes, the stream ends at the furthest value, if that's past its end.
+  claim if any other: Writer { @promise_of(other) is not none } {
+    @end == old @end and identical(@cells, old @cells)
+  } else {
+    (every position: Int { position < @end or @cell(position).count == 0 })
+      and (@end == old @end or @end > old @end and @cell(@end - 1).count > 0)
+  }
 
   @writers.close(writer)
   if @writers.earliest_promise() is not none { return }
 
   // Nobody is left who could remove a keyed value, so those that remain now lengthen the stream.
-  while @position + @cells.size > @end and @cells[@cells.size - 1].count == 0 { @cells.pop_back() }
+  while @position + @cells.size > @end and @cells[@cells.size - 1].count == 0 {
+    invariant every position: Int {
+      identical(cell_at(@cells, position - @position), (old self).cell(position))
+    }
+
+    @cells.pop_back()
+  }
+
   @end = max(@end, @position + @cells.size)
 }
 
@@ -370,6 +578,10 @@ pub fn Buffer.release(edit self, limit: Size? = none) -> Released<T> {
     identical(after, (old self).cell(position))
   }
 
+  claim every position: Int {
+    if position >= @position { identical(@place(position), (old self).place(position)) }
+  }
+
   start = @position
   var end = @finished_before()
   if limit is some(most) and i128(start) + most < end { end = start + most }
@@ -386,7 +598,7 @@ pub fn Buffer.release(edit self, limit: Size? = none) -> Released<T> {
     cells.push_back(@cells.pop_front() else panic("the cells were counted"))
   }
 
-  if edit @keys is some(keys) { keys.forget_range(start, start + stored) }
+  if edit @keys is some(keys) { keys.forget_before(end) }
 
   @position = end
   Released { start, end, cells }
@@ -427,7 +639,7 @@ pub fn Buffer.peek(self, position: Int) -> Output<T>? {
 
   if position < @position { return none }
   is_stored = position < @position + @cells.size
-  cell: Cell<T> = if is_stored { @cells[position - @position] } else { Cell {} }
+  cell: Cell<T> = if is_stored { @cells[position - @position] } else { Cell.hole() }
   output_of(cell, position)
 }
 
@@ -443,7 +655,7 @@ internal spec fn Buffer.has_same_extent(self, other: Buffer<T>) -> Bool {
 }
 
 internal spec fn Buffer.has_same_cells(self, other: Buffer<T>) -> Bool {
-  every position: Int { identical(@cell(position), other.cell(position)) }
+  every position: Int { identical(@place(position), other.place(position)) }
 }
 
 internal spec fn Released.has_same_outputs(self, other: Released<T>) -> Bool {
@@ -457,10 +669,70 @@ internal spec fn Buffer.total_at(self, position: Int) -> Total { @cell(position)
 
 spec fn Buffer.cell(self, position: Int) -> Cell<T> { cell_at(@cells, position - @position) }
 
+internal spec fn Buffer.place(self, position: Int) -> Place<T> {
+  place_in(@cells, @keys, @position, position)
+}
+
+spec fn place_in<T: Owned + Copy>(
+  cells: Deque<Cell<T>>,
+  keys: Box<Keys<T>>?,
+  start: Int,
+  position: Int,
+) -> Place<T> {
+  Place { cell: cell_at(cells, position - start), history: history_in(keys, position) }
+}
+
+spec fn history_in<T: Owned + Copy>(keys: Box<Keys<T>>?, position: Int) -> History<T>? {
+  if keys is some(known) { known.history(position) } else { none }
+}
+
+spec fn holds_nothing_from<T: Owned + Copy>(
+  keys: Box<Keys<T>>?,
+  key: WriterKey,
+  from: Int,
+) -> Bool {
+  if keys is some(known) { known.holds_nothing_from(key, from) } else { true }
+}
+
+// The key that loses its value at this position, when it's removed from `from` on.
+spec fn key_at(position: Int, from: Int, key: WriterKey?) -> WriterKey? {
+  if position >= from { key } else { none }
+}
+
+// How many values the key holds at `from` and after.
+spec fn Buffer.count_held(self, key: WriterKey, from: Int) -> Int {
+  range_list(from, @room_before()).count(position => @place(position).has(key))
+}
+
+proof fn counts_one_more<T: Owned + Copy>(buffer: Buffer<T>, key: WriterKey, held: Int, next: Int) {
+  require held < next <= buffer.room_before() and buffer.place(held).has(key)
+  require every position in held + 1..next { not buffer.place(position).has(key) }
+  claim buffer.count_held(key, held) == 1 + buffer.count_held(key, next)
+
+  decreases next - held
+
+  if next > held + 1 { counts_one_more(buffer, key, held, next - 1) }
+}
+
+// What a block has for this position.
+internal spec fn entry_at<T: Owned + Copy>(
+  position: Int,
+  at: Int,
+  values: [T],
+  weights: Weights,
+  key: WriterKey?,
+) -> Entry<T>? {
+  if at <= position < at + values.size {
+    Entry { key, value: values[position - at], weight: weights.of(position - at) }
+  } else {
+    none
+  }
+}
+
 spec fn Released.cell(self, position: Int) -> Cell<T> { cell_at(@cells, position - @start) }
 
 spec fn cell_at<T: Owned + Copy>(cells: Deque<Cell<T>>, index: Int) -> Cell<T> {
-  if 0 <= index < cells.size { cells[index] } else { Cell {} }
+  if 0 <= index < cells.size { cells[index] } else { Cell.hole() }
 }
 
 spec fn Output.shows(self, cell: Cell<T>) -> Bool {

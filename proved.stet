@@ -1,7 +1,9 @@
 // This file is only here for its proofs, and the package's users can't import it.
 import sorted
 import ./counts
-import ./overlap { Buffer, Refusal, Released, Weights, Writer }
+import ./overlap { Buffer, Refusal, Released, Weights, Writer, entry_at }
+import ./history { Entry }
+import ./places { Place, adding_has_one_outcome }
 
 pub data Block { writer: Writer, at: Int, values: List<Int>, weights: Weights }
 
@@ -17,6 +19,15 @@ fn Combiner.apply(self, a: Int, b: Int) -> Int {
 
 // Returns why the block was refused, or none if it was accepted.
 fn offer(edit buffer: Buffer<Int>, block: Block, combiner: Combiner) -> Refusal? {
+  claim every position: Int {
+    is_step(
+      (old buffer).place(position),
+      buffer.place(position),
+      block.adds(position, result),
+      combiner,
+    )
+  }
+
   buffer.write(
     block.writer,
     block.at,
@@ -28,6 +39,58 @@ fn offer(edit buffer: Buffer<Int>, block: Block, combiner: Combiner) -> Refusal?
   }
 
   none
+}
+
+// What the block adds at a position, given its answer.
+spec fn Block.adds(self, position: Int, refusal: Refusal?) -> Entry<Int>? {
+  if refusal is none { entry_at(position, @at, @values, @weights, none) } else { none }
+}
+
+spec fn is_step(
+  before: Place<Int>,
+  after: Place<Int>,
+  added: Entry<Int>?,
+  combiner: Combiner,
+) -> Bool {
+  match added {
+    some(entry) => after.has_added(before, entry, (a, b) => combiner.apply(a, b))
+    none => identical(after, before)
+  }
+}
+
+proof fn a_step_has_one_outcome(
+  before: Place<Int>,
+  left: Place<Int>,
+  right: Place<Int>,
+  added: Entry<Int>?,
+  combiner: Combiner,
+) {
+  claim if is_step(before, left, added, combiner) and is_step(before, right, added, combiner) {
+    identical(left, right)
+  }
+
+  if added is some(entry) {
+    adding_has_one_outcome(before, left, right, entry, (a, b) => combiner.apply(a, b))
+  }
+}
+
+proof fn steps_commute(
+  start: Place<Int>,
+  after_a: Place<Int>,
+  after_b: Place<Int>,
+  left: Place<Int>,
+  right: Place<Int>,
+  a: Entry<Int>?,
+  b: Entry<Int>?,
+  combiner: Combiner,
+) {
+  require is_step(start, after_a, a, combiner) and is_step(after_a, left, b, combiner)
+  require is_step(start, after_b, b, combiner) and is_step(after_b, right, a, combiner)
+  require (a?.weight else 0.0).is_finite() and (b?.weight else 0.0).is_finite()
+  claim left.cell.value == right.cell.value and left.cell.count == right.cell.count
+  claim if start.cell.weight.ignores_order() {
+    identical(left.cell.weight.rounded(), right.cell.weight.rounded())
+  }
 }
 
 spec fn have_same_writers(left: Buffer<Int>, right: Buffer<Int>) -> Bool {
@@ -47,9 +110,24 @@ pub fn order_is_ignored(
 
   var a_first = copy buffer, b_first = copy buffer
   a_early = offer(edit a_first, a, combiner)
+  spec after_a = a_first.place(position)
   b_late = offer(edit a_first, b, combiner)
   b_early = offer(edit b_first, b, combiner)
+  spec after_b = b_first.place(position)
   a_late = offer(edit b_first, a, combiner)
+
+  prove a_early == a_late and b_early == b_late
+  prove a_first.has_same_extent(b_first) and have_same_writers(a_first, b_first)
+  proof steps_commute(
+    buffer.place(position),
+    after_a,
+    after_b,
+    a_first.place(position),
+    b_first.place(position),
+    a.adds(position, a_early),
+    b.adds(position, b_early),
+    combiner,
+  )
 
   (left, right) = (a_first.peek(position), b_first.peek(position))
   proof_only(
@@ -92,6 +170,20 @@ pub fn write_commutes_with_open(
   left_writer = try_open(edit left, from)
   right_writer = try_open(edit right, from)
   late = offer(edit right, block, combiner)
+  prove if right_writer != block.writer { early == late }
+  prove every at: Int {
+    if early is none and late is none { identical(left.place(at), right.place(at)) }
+  } by {
+    a_step_has_one_outcome(
+      buffer.place(at),
+      left.place(at),
+      right.place(at),
+      block.adds(at, none),
+      combiner,
+    )
+  }
+
+  prove if right_writer != block.writer { have_same_stream(left, right) }
 
   proof_only(
     if right_writer != block.writer {
@@ -126,6 +218,20 @@ pub fn write_commutes_with_promise(
   promise_late = try_promise(edit left, other, position)
   promise_early = try_promise(edit right, other, position)
   block_late = offer(edit right, block, combiner)
+  prove block_early == block_late
+  prove every at: Int {
+    if block_early is none { identical(left.place(at), right.place(at)) }
+  } by {
+    a_step_has_one_outcome(
+      buffer.place(at),
+      left.place(at),
+      right.place(at),
+      block.adds(at, none),
+      combiner,
+    )
+  }
+
+  prove have_same_stream(left, right)
 
   proof_only(
     block_early == block_late
@@ -150,6 +256,21 @@ pub fn write_commutes_with_close(
   left.close(other)
   right.close(other)
   late = offer(edit right, block, combiner)
+  prove early == late
+  prove every at: Int {
+    if early is none { identical(left.place(at), right.place(at)) }
+  } by {
+    a_step_has_one_outcome(
+      buffer.place(at),
+      left.place(at),
+      right.place(at),
+      block.adds(at, none),
+      combiner,
+    )
+  }
+
+  prove left.has_same_cells(right)
+  prove left.has_same_extent(right)
 
   proof_only(early == late and have_same_stream(left, right) and have_same_writers(left, right))
 }
@@ -169,6 +290,24 @@ pub fn write_commutes_with_release(
   released_late = left.release(limit)
   released_early = right.release(limit)
   late = offer(edit right, block, combiner)
+  prove left.position == right.position
+  prove released_early.has_same_outputs(released_late)
+  prove early == late or early is some(:over_capacity(_))
+  prove every at: Int {
+    if early is none and late is none and at >= left.position {
+      identical(left.place(at), right.place(at))
+    }
+  } by {
+    a_step_has_one_outcome(
+      buffer.place(at),
+      left.place(at),
+      right.place(at),
+      block.adds(at, none),
+      combiner,
+    )
+  }
+
+  prove if (early is none) == (late is none) { have_same_stream(left, right) }
 
   proof_only(
     released_early.has_same_outputs(released_late)
@@ -178,9 +317,74 @@ pub fn write_commutes_with_release(
   )
 }
 
+// Returns why the block was refused, or none if it was accepted.
+fn try_revise(edit buffer: Buffer<Int>, block: Block, key: Int, combiner: Combiner) -> Refusal? {
+  buffer.write(
+    block.writer,
+    block.at,
+    block.values,
+    (a, b) => combiner.apply(a, b),
+    block.weights,
+    key,
+  ) catch refusal {
+    return refusal
+  }
+
+  none
+}
+
+fn try_withdraw(
+  edit buffer: Buffer<Int>,
+  writer: Writer,
+  key: Int,
+  from: Int?,
+  combiner: Combiner,
+) -> Size? {
+  buffer.withdraw(writer, key, (a, b) => combiner.apply(a, b), from) catch _ { return none }
+}
+
+// What's finished is safe from revisions and withdrawals, so a release can't have gone out too
+// soon.
+pub fn finished_outputs_are_final(
+  buffer: Buffer<Int>,
+  block: Block,
+  key: Int,
+  from: Int?,
+  combiner: Combiner,
+  limit: Size?,
+) -> ProofOnly<Bool> {
+  claim result
+
+  var untouched = copy buffer, revised = copy buffer, withdrawn = copy buffer
+  _ = try_revise(edit revised, block, key, combiner)
+  _ = try_withdraw(edit withdrawn, block.writer, key, from, combiner)
+  expected = untouched.release(limit)
+  after_revision = revised.release(limit)
+  after_withdrawal = withdrawn.release(limit)
+  proof_only(
+    expected.has_same_outputs(after_revision) and expected.has_same_outputs(after_withdrawal)
+  )
+}
+
+// The claims on `write` and `withdraw` say how the list that a position stands for changes. This is
+// where that list starts.
+pub fn a_new_position_stands_for_nothing(
+  capacity: Size,
+  start: Int,
+  position: Int,
+  combiner: Combiner,
+) -> ProofOnly<Bool> {
+  claim result
+
+  buffer = Buffer<Int>.new(capacity, start)
+  proof_only(buffer.place(position).stands_for([], (a, b) => combiner.apply(a, b)))
+}
+
 pub type Call =
   | open(Int)
   | write(Block, Combiner)
+  | revise(Block, Int, Combiner)
+  | withdraw(Writer, Int, Int?, Combiner)
   | promise(Writer, Int)
   | close(Writer)
   | release(Size?)
@@ -195,6 +399,9 @@ pub fn no_call_panics(edit buffer: Buffer<Int>, call: Call) {
   match call {
     :open(from) => _ = try_open(edit buffer, from)
     :write(block, combiner) => _ = offer(edit buffer, block, combiner)
+    :revise(block, key, combiner) => _ = try_revise(edit buffer, block, key, combiner)
+    :withdraw(writer, key, from, combiner) =>
+      _ = try_withdraw(edit buffer, writer, key, from, combiner)
     :promise(writer, position) => _ = try_promise(edit buffer, writer, position)
     :close(writer) => buffer.close(writer)
     :release(limit) => _ = buffer.release(limit)

@@ -1,0 +1,226 @@
+// Says what writing and removing do to one position, for the claims of the other modules. Nothing
+// here is compiled.
+
+import ./cells { Cell }
+import ./history { Entry, History, WriterKey, follows, is_split, total_after, value_after, without }
+import ./total { Total }
+
+// All that a buffer has for one position.
+pub spec data Place<T: Owned + Copy> { cell: Cell<T>, history: History<T>? }
+
+pub spec fn Place.entries(self) -> [Entry<T>] {
+  if @history is some(known) { known.entries } else { [] }
+}
+
+pub spec fn Place.settled(self) -> Cell<T> {
+  if @history is some(known) { known.settled } else { @cell }
+}
+
+pub spec fn Place.has(self, key: WriterKey) -> Bool { @history is some(known) and known.has(key) }
+
+// Whether the position is as if just these values had been written there, in this order. Its cell
+// is what they combine to, and those that could still be removed are kept apart.
+pub spec fn Place.stands_for(self, log: [Entry<T>], combine: fn(T, T) -> T) -> Bool {
+  opaque
+  follows(@cell, Cell.hole(), log, combine)
+    and is_split(log, Cell.hole(), @settled(), @entries(), combine)
+}
+
+// Whether this is as if the earlier place's value under `removed` had never been written, and then
+// `added` had been.
+pub spec fn Place.is_edit_of(
+  self,
+  before: Place<T>,
+  removed: WriterKey?,
+  added: Entry<T>?,
+  combine: fn(T, T) -> T,
+) -> Bool {
+  opaque
+  every log: List<Entry<T>> {
+    if before.stands_for(log, combine) { @stands_for(edited(log, removed, added), combine) }
+  }
+}
+
+spec fn edited<T: Owned + Copy>(
+  log: [Entry<T>],
+  removed: WriterKey?,
+  added: Entry<T>?,
+) -> [Entry<T>] {
+  kept = if removed is some(key) { without(log, key) } else { log }
+  if added is some(entry) { kept + [entry] } else { kept }
+}
+
+// Whether `history` is the earlier place's, once it has taken note of the entry.
+pub spec fn Place.is_noted_in(self, history: History<T>?, entry: Entry<T>) -> Bool {
+  (history is none) == (@history is none and entry.key is none)
+    and if history is some(known) {
+      identical(known.settled, @settled()) and identical(known.entries, @entries() + [entry])
+    }
+}
+
+// Whether this is what's left of a history without the key's value.
+pub spec fn Place.is_left_of(
+  self,
+  before: History<T>,
+  key: WriterKey,
+  combine: fn(T, T) -> T,
+) -> Bool {
+  opaque
+  is_split(without(before.entries, key), before.settled, @settled(), @entries(), combine)
+    and follows(@cell, @settled(), @entries(), combine)
+}
+
+// Whether this is the earlier place with exactly one more entry.
+pub spec fn Place.has_added(
+  self,
+  before: Place<T>,
+  entry: Entry<T>,
+  combine: fn(T, T) -> T,
+) -> Bool {
+  @cell.has_added(before.cell, entry.value, entry.weight, combine)
+    and before.is_noted_in(@history, entry)
+}
+
+// Whether this is the earlier place without the key's value, if it had one.
+pub spec fn Place.has_removed(
+  self,
+  before: Place<T>,
+  key: WriterKey,
+  combine: fn(T, T) -> T,
+) -> Bool {
+  if before.history is some(known) and known.has(key) {
+    @is_left_of(known, key, combine)
+  } else {
+    identical(self, before)
+  }
+}
+
+// Removing a key's value and then adding an entry is an edit. Either step may be left out.
+pub proof fn steps_make_an_edit<T: Owned + Copy>(
+  before: Place<T>,
+  between: Place<T>,
+  after: Place<T>,
+  removed: WriterKey?,
+  added: Entry<T>?,
+  combine: fn(T, T) -> T,
+) {
+  require if removed is some(key) {
+    between.has_removed(before, key, combine)
+  } else {
+    identical(between, before)
+  }
+
+  require if added is some(entry) {
+    after.has_added(between, entry, combine)
+  } else {
+    identical(after, between)
+  }
+
+  claim after.is_edit_of(before, removed, added, combine)
+
+  prove every log: List<Entry<T>> {
+    if before.stands_for(log, combine) { after.stands_for(edited(log, removed, added), combine) }
+  } by {
+    if removed is some(key) { removing_filters_the_log(before, between, key, log, combine) }
+    if added is some(entry) {
+      adding_extends_the_log(between, after, entry, edited(log, removed, none), combine)
+    }
+  }
+}
+
+pub proof fn adding_has_one_outcome<T: Owned + Copy>(
+  before: Place<T>,
+  left: Place<T>,
+  right: Place<T>,
+  entry: Entry<T>,
+  combine: fn(T, T) -> T,
+) {
+  claim if left.has_added(before, entry, combine) and right.has_added(before, entry, combine) {
+    identical(left, right)
+  }
+}
+
+proof fn adding_extends_the_log<T: Owned + Copy>(
+  before: Place<T>,
+  after: Place<T>,
+  entry: Entry<T>,
+  log: [Entry<T>],
+  combine: fn(T, T) -> T,
+) {
+  claim if before.stands_for(log, combine) and after.has_added(before, entry, combine) {
+    after.stands_for(log + [entry], combine)
+  }
+}
+
+proof fn removing_filters_the_log<T: Owned + Copy>(
+  before: Place<T>,
+  after: Place<T>,
+  key: WriterKey,
+  log: [Entry<T>],
+  combine: fn(T, T) -> T,
+) {
+  claim if before.stands_for(log, combine) and after.has_removed(before, key, combine) {
+    after.stands_for(without(log, key), combine)
+  }
+
+  if not before.stands_for(log, combine) or not after.has_removed(before, key, combine) { return }
+
+  // The settled values have no key, so the removal leaves them alone.
+  settled = log[..log.size - before.entries().size]
+  kept = without(before.entries(), key)
+  prove identical(log, settled + before.entries())
+  filter_join(settled, before.entries(), entry => entry.key != key)
+  filter_all(settled, entry => entry.key != key)
+  prove identical(without(log, key), settled + kept)
+
+  if before.has(key) {
+    now_settled = kept[..kept.size - after.entries().size]
+    prove identical(settled + kept, settled + now_settled + after.entries())
+    runs_join(Cell.hole(), before.settled(), after.settled(), settled, now_settled, combine)
+    runs_join(
+      Cell.hole(),
+      after.settled(),
+      after.cell,
+      settled + now_settled,
+      after.entries(),
+      combine,
+    )
+    prove identical((settled + kept)[..settled.size + now_settled.size], settled + now_settled)
+  } else {
+    filter_all(before.entries(), entry => entry.key != key)
+  }
+}
+
+proof fn runs_join<T: Owned + Copy>(
+  start: Cell<T>,
+  middle: Cell<T>,
+  end: Cell<T>,
+  first: [Entry<T>],
+  second: [Entry<T>],
+  combine: fn(T, T) -> T,
+) {
+  require follows(middle, start, first, combine) and follows(end, middle, second, combine)
+  claim follows(end, start, first + second, combine)
+
+  values_join(start.value, first, second, combine)
+  totals_join(start.weight, first, second)
+}
+
+proof fn values_join<T: Owned + Copy>(
+  start: T?,
+  first: [Entry<T>],
+  second: [Entry<T>],
+  combine: fn(T, T) -> T,
+) {
+  claim identical(
+    value_after(start, first + second, combine),
+    value_after(value_after(start, first, combine), second, combine),
+  )
+}
+
+proof fn totals_join<T: Owned + Copy>(start: Total, first: [Entry<T>], second: [Entry<T>]) {
+  claim identical(
+    total_after(start, first + second),
+    total_after(total_after(start, first), second),
+  )
+}
