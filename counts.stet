@@ -8,7 +8,7 @@ pub fn one_more(count: Size) -> Size {
 }
 
 pub fn overflow(count: Size) -> never {
-  proved require count >= 1 << 48
+  require count >= 1 << 48
 
   panic("a count can't go past {count}")
 }
