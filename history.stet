@@ -56,11 +56,7 @@ pub fn History.combined(self, combine: pure fn(T, T) -> T) -> Cell<T> {
 fn add_all<T: Owned + Copy>(edit cell: Cell<T>, entries: [Entry<T>], combine: pure fn(T, T) -> T) {
   claim follows(cell, old cell, entries, combine)
 
-  for index, entry in entries {
-    invariant follows(cell, old cell, entries[..index], combine)
-
-    cell.add(entry.value, entry.weight, combine)
-  }
+  for entry in entries { cell.add(entry.value, entry.weight, combine) }
 }
 
 // The claims are written in terms of these definitions, which are never compiled.
@@ -87,11 +83,7 @@ pub spec fn follows<T: Owned + Copy>(
     and cell.count == start.count + entries.size
 }
 
-pub spec fn value_after<T: Owned + Copy>(
-  start: T?,
-  entries: [Entry<T>],
-  combine: fn(T, T) -> T,
-) -> T? {
+spec fn value_after<T: Owned + Copy>(start: T?, entries: [Entry<T>], combine: fn(T, T) -> T) -> T? {
   last = entries.last() else return start
   earlier = value_after(start, entries[..entries.size - 1], combine) else return last.value
   try_combine(earlier, last.value, combine)
@@ -102,7 +94,7 @@ fn try_combine<T: Owned + Copy>(earlier: T, new: T, combine: pure fn(T, T) -> T)
   combine(earlier, new)
 }
 
-pub spec fn total_after<T: Owned + Copy>(start: Total, entries: [Entry<T>]) -> Total {
+spec fn total_after<T: Owned + Copy>(start: Total, entries: [Entry<T>]) -> Total {
   last = entries.last() else return start
   total_after(start, entries[..entries.size - 1]).plus(last.weight)
 }

@@ -35,7 +35,6 @@ pub fn Keys.ends_before(self, key: WriterKey, position: Int) -> Bool {
   claim result == @holds_nothing_from(key, position)
 
   held = @positions.get(key) else return true
-  prove @holds(key, held[held.size - 1])
   held[held.size - 1] < position
 }
 
@@ -110,10 +109,6 @@ pub fn Keys.forget_before(edit self, end: Int) {
 
   hint.no_inline()
   while @start < end and not @histories.is_empty() {
-    invariant @start <= end and every position in end..=Int.max_value() {
-      identical(@history(position), (old self).history(position))
-    }
-
     decreases end - @start
 
     @forget_first()

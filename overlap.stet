@@ -66,7 +66,7 @@ pub type Buffer<T: Owned + Copy> {
     if history_in(@keys, position) is not none { cell_at(@cells, position - @position).count > 0 }
   }
 
-  // No open writer can add to a position that has been released.
+  // No open writer can change a position that has been released.
   claim every writer: Writer {
     if @writers.promise_of(writer) is some(promise) { @position <= promise <= @end }
   }
@@ -228,14 +228,6 @@ pub fn Buffer.write(
   }
 
   prove every position: Int {
-    if entry_at(position, at, values, weights, revised) is some(entry) {
-      @place(position).has_added(between.place(position), entry, combine)
-    } else {
-      identical(@place(position), between.place(position))
-    }
-  }
-
-  prove every position: Int {
     @place(position).is_edit_of(
       (old self).place(position),
       key_at(position, at, revised),
@@ -254,7 +246,7 @@ pub fn Buffer.write(
   }
 }
 
-// The first cell is for `start`.
+// Adds an accepted block to the cells, which begin at `start`.
 inline fn add_block<T: Owned + Copy>(
   edit cells: Deque<Cell<T>>,
   edit keys: Box<Keys<T>>?,
@@ -280,7 +272,6 @@ inline fn add_block<T: Owned + Copy>(
   offset = at - start
   while cells.size < offset + values.size {
     invariant old cells.size <= cells.size <= max(old cells.size, offset + values.size)
-    invariant every slot in 0..cells.size { identical(cells[slot], cell_at(old cells, slot)) }
 
     cells.push_back(Cell.hole())
   }
@@ -448,7 +439,6 @@ fn Buffer.remove(edit self, key: WriterKey, from: Int, combine: pure fn(T, T) ->
       and from <= done <= max(from, (old self).room_before())
       and @position <= done
       and removed <= @capacity
-    invariant keys.start == @position
     invariant keys.holds_nothing_from(key, done) and removed == (old self).count_held(key, done)
     invariant every other: Int {
       now = Place { cell: cell_at(@cells, other - @position), history: keys.history(other) }
@@ -563,8 +553,7 @@ pub fn Buffer.release(edit self, limit: Size? = none) -> Released<T> {
     none => (old self).finished_before()
   }
 
-  // Nothing goes out that an open writer could add to, or that's past all that anyone wrote or
-  // promised.
+  // Nothing goes out that an open writer could change, or that's past the end of the stream.
   claim result.end <= old @end
   claim every writer: Writer {
     if (old self).promise_of(writer) is some(promise) { result.end <= promise }

@@ -2,8 +2,7 @@
 // here is compiled.
 
 import ./cells { Cell }
-import ./history { Entry, History, WriterKey, follows, is_split, total_after, value_after, without }
-import ./total { Total }
+import ./history { Entry, History, WriterKey, follows, is_split, without }
 
 // All that a buffer has for one position.
 pub spec data Place<T: Owned + Copy> { cell: Cell<T>, history: History<T>? }
@@ -128,18 +127,6 @@ pub proof fn steps_make_an_edit<T: Owned + Copy>(
   }
 }
 
-pub proof fn adding_has_one_outcome<T: Owned + Copy>(
-  before: Place<T>,
-  left: Place<T>,
-  right: Place<T>,
-  entry: Entry<T>,
-  combine: fn(T, T) -> T,
-) {
-  claim if left.has_added(before, entry, combine) and right.has_added(before, entry, combine) {
-    identical(left, right)
-  }
-}
-
 proof fn adding_extends_the_log<T: Owned + Copy>(
   before: Place<T>,
   after: Place<T>,
@@ -169,13 +156,10 @@ proof fn removing_filters_the_log<T: Owned + Copy>(
   settled = log[..log.size - before.entries().size]
   kept = without(before.entries(), key)
   prove identical(log, settled + before.entries())
-  filter_join(settled, before.entries(), entry => entry.key != key)
   filter_all(settled, entry => entry.key != key)
-  prove identical(without(log, key), settled + kept)
 
   if before.has(key) {
     now_settled = kept[..kept.size - after.entries().size]
-    prove identical(settled + kept, settled + now_settled + after.entries())
     runs_join(Cell.hole(), before.settled(), after.settled(), settled, now_settled, combine)
     runs_join(
       Cell.hole(),
@@ -185,9 +169,6 @@ proof fn removing_filters_the_log<T: Owned + Copy>(
       after.entries(),
       combine,
     )
-    prove identical((settled + kept)[..settled.size + now_settled.size], settled + now_settled)
-  } else {
-    filter_all(before.entries(), entry => entry.key != key)
   }
 }
 
@@ -201,26 +182,4 @@ proof fn runs_join<T: Owned + Copy>(
 ) {
   require follows(middle, start, first, combine) and follows(end, middle, second, combine)
   claim follows(end, start, first + second, combine)
-
-  values_join(start.value, first, second, combine)
-  totals_join(start.weight, first, second)
-}
-
-proof fn values_join<T: Owned + Copy>(
-  start: T?,
-  first: [Entry<T>],
-  second: [Entry<T>],
-  combine: fn(T, T) -> T,
-) {
-  claim identical(
-    value_after(start, first + second, combine),
-    value_after(value_after(start, first, combine), second, combine),
-  )
-}
-
-proof fn totals_join<T: Owned + Copy>(start: Total, first: [Entry<T>], second: [Entry<T>]) {
-  claim identical(
-    total_after(start, first + second),
-    total_after(total_after(start, first), second),
-  )
 }

@@ -3,7 +3,7 @@ import sorted
 import ./counts
 import ./overlap { Buffer, Refusal, Released, Weights, Writer, entry_at }
 import ./history { Entry }
-import ./places { Place, adding_has_one_outcome }
+import ./places { Place }
 
 pub data Block { writer: Writer, at: Int, values: List<Int>, weights: Weights }
 
@@ -68,10 +68,6 @@ proof fn a_step_has_one_outcome(
   claim if is_step(before, left, added, combiner) and is_step(before, right, added, combiner) {
     identical(left, right)
   }
-
-  if added is some(entry) {
-    adding_has_one_outcome(before, left, right, entry, (a, b) => combiner.apply(a, b))
-  }
 }
 
 proof fn steps_commute(
@@ -117,7 +113,6 @@ pub fn order_is_ignored(
   a_late = offer(edit b_first, a, combiner)
 
   prove a_early == a_late and b_early == b_late
-  prove a_first.has_same_extent(b_first) and have_same_writers(a_first, b_first)
   proof steps_commute(
     buffer.place(position),
     after_a,
@@ -173,17 +168,7 @@ pub fn write_commutes_with_open(
   prove if right_writer != block.writer { early == late }
   prove every at: Int {
     if early is none and late is none { identical(left.place(at), right.place(at)) }
-  } by {
-    a_step_has_one_outcome(
-      buffer.place(at),
-      left.place(at),
-      right.place(at),
-      block.adds(at, none),
-      combiner,
-    )
   }
-
-  prove if right_writer != block.writer { have_same_stream(left, right) }
 
   proof_only(
     if right_writer != block.writer {
@@ -231,8 +216,6 @@ pub fn write_commutes_with_promise(
     )
   }
 
-  prove have_same_stream(left, right)
-
   proof_only(
     block_early == block_late
       and promise_early == promise_late
@@ -269,7 +252,6 @@ pub fn write_commutes_with_close(
     )
   }
 
-  prove left.has_same_cells(right)
   prove left.has_same_extent(right)
 
   proof_only(early == late and have_same_stream(left, right) and have_same_writers(left, right))
