@@ -147,3 +147,16 @@ test "keys and positions at the ends of Int don't overflow" {
   buffer.close(a)
   expect released(edit buffer) == [("a", 1.0, 1)]
 }
+
+// test/cost.py runs this for five million rounds, and measures its memory.
+test "a stream of fresh keys, each revised once, gives only the revisions" {
+  var buffer = Buffer<Int>.new(8)
+  a = buffer.open(0)
+  for n in 0..100 {
+    buffer.write(a, n, [1, 1, 1, 1], (x, y) => x + y, key: n)
+    buffer.write(a, n, [2, 2, 2, 2], (x, y) => x + y, key: n)
+    buffer.promise(a, n + 1)
+    count = min(n + 1, 4)
+    expect released(edit buffer) == [(2 * count, F64(count), count)]
+  }
+}
