@@ -1,7 +1,6 @@
 // Keeps track of what each key holds. It only has the unreleased positions that hold a keyed value,
 // and the keys that hold one.
 
-import hint
 import ./cells { Cell }
 import ./history { Entry, History, WriterKey }
 import ./places { Place }
@@ -107,7 +106,6 @@ pub fn Keys.forget_before(edit self, end: Int) {
     identical(@history(position), (old self).history(position))
   }
 
-  hint.no_inline()
   while @start < end and not @histories.is_empty() {
     decreases end - @start
 

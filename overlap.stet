@@ -4,7 +4,6 @@
 pub module
 
 import clock { random_id }
-import hint
 import ./cells { Cell }
 import ./history { Entry, History, WriterKey }
 import ./keys { Keys }
@@ -299,9 +298,8 @@ inline fn add_block<T: Owned + Copy>(
   }
 }
 
-// Tells `keys` of a block that's about to be added to the cells, which begin at `start`. This and
-// the other work for keys are kept out of line, or they'd slow down the small calls of programs
-// with no keys.
+// Tells `keys` of a block that's about to be added to the cells, which begin at `start`. It's a
+// pass of its own, so that a program with no keys pays nothing for each value.
 fn record_block<T: Owned + Copy>(
   edit keys: Box<Keys<T>>?,
   start: Int,
@@ -328,7 +326,6 @@ fn record_block<T: Owned + Copy>(
     }
   }
 
-  hint.no_inline()
   if keys is none { keys = Box.of(Keys.new(start)) }
   edit known = keys else panic("they were just made")
   for index, value in values {
@@ -430,7 +427,6 @@ fn Buffer.remove(edit self, key: WriterKey, from: Int, combine: pure fn(T, T) ->
     }
   }
 
-  hint.no_inline()
   edit keys = @keys else return 0
   var removed: Size = 0
   spec var done = max(from, (old self).room_before())
