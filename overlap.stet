@@ -567,10 +567,14 @@ pub fn Buffer.release(edit self, limit: Size? = none) -> Released<T> {
     if position >= @position { identical(@place(position), (old self).place(position)) }
   }
 
-  start = @position
   var end = @finished_before()
-  if limit is some(most) and i128(start) + most < end { end = start + most }
+  if limit is some(most) and i128(@position) + most < end { end = @position + most }
+  @take_before(end)
+}
 
+// Takes out every position before `end`. They all have to be finished.
+inline fn Buffer.take_before(edit self, end: Int) -> Released<T> {
+  start = @position
   stored = min(end, start + @cells.size) - start
   var cells = Deque<Cell<T>>()
   cells.reserve(stored)
