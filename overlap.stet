@@ -46,9 +46,9 @@ pub type Buffer<T: Owned + Copy> {
   pub readonly capacity: Size,
   // The next position to be released.
   pub readonly position: Int,
-  // The stream is known to reach this far: the furthest of its start, a promise and the end of a
-  // block with no key. Keyed values may yet be removed, so they only count when the last open
-  // writer closes.
+  // The stream is known to reach this far: the furthest of its start, a promise, a release and the
+  // end of a block with no key. Keyed values may yet be removed, so they only count when the last
+  // open writer closes.
   end: Int,
   writers: Writers,
   // The first cell is for `position`. They only reach as far as something has been written.
@@ -71,7 +71,7 @@ pub type Buffer<T: Owned + Copy> {
   }
 
   // Only a release moves the position, and no call brings back a writer that has been closed.
-  claim every pub method except [release] { @position == old @position }
+  claim every pub method except [release, release_before] { @position == old @position }
   claim every pub method {
     every writer: Writer {
       if (old @writers).has_retired(writer) { @writers.has_retired(writer) }
@@ -572,6 +572,15 @@ pub fn Buffer.release(edit self, limit: Size? = none) -> Released<T> {
   @take_before(end)
 }
 
+// Takes out every position before `position`, even past the capacity or the end of the stream,
+// where they're holes. But it stops at the earliest promise of an open writer, as any release does.
+pub fn Buffer.release_before(edit self, position: Int) -> Released<T> {
+  var end = max(@position, position)
+  if @writers.earliest_promise() is some(promise) { end = min(end, promise) }
+  @end = max(@end, end)
+  @take_before(end)
+}
+
 // Takes out every position before `end`. They all have to be finished.
 inline fn Buffer.take_before(edit self, end: Int) -> Released<T> {
   start = @position
@@ -597,7 +606,7 @@ inline fn Buffer.take_before(edit self, end: Int) -> Released<T> {
 pub fn Buffer.promise_of(self, writer: Writer) -> Int? { @writers.promise_of(writer) }
 
 // Every position before this one is finished. It's the earliest promise of an open writer, or if
-// none is open, the furthest opening, promise or remaining value.
+// none is open, the furthest opening, promise, remaining value or release.
 pub fn Buffer.finished_before(self) -> Int {
   claim every writer: Writer {
     if @promise_of(writer) is some(promise) { result <= promise }
