@@ -37,7 +37,7 @@ test "shuffling the blocks doesn't change the output" (seed: u64) {
   expect written_in_order(blocks) == expected
 }
 
-shared port SharedMixer = Mixer { open, offer, replace_all, finish, outputs_so_far }
+shared port SharedMixer = Mixer { open, offer, replace_all, finish, tick, outputs_so_far }
 
 type Mixer { buffer: Buffer<Int>, outputs: List<Output<Int>> = [] }
 
@@ -63,6 +63,12 @@ fn Mixer.replace_all(edit self, writer: Writer, block: Block) {
 fn Mixer.finish(edit self, writer: Writer) {
   @buffer.close(writer)
   @outputs.append(@buffer.release().list())
+}
+
+// Returns where the buffer has got to.
+fn Mixer.tick(edit self, now: Int) -> Int {
+  @outputs.append(@buffer.release_before(now).list())
+  @buffer.position
 }
 
 fn Mixer.outputs_so_far(self) -> List<Output<Int>> { @outputs }
@@ -92,6 +98,43 @@ test "tasks that race through a small buffer get the output of a single writer" 
   blocks = plans.flatten().map(((block, _)) => block)
   var expected = written_in_order(blocks)
   for position in expected.size..(blocks.map(block => block.at).max() else 0) {
+    expected.push(Output { position, value: none, weight: 0.0, count: 0 })
+  }
+
+  expect SharedMixer.outputs_so_far() == expected
+}
+
+// The writers make ordinary releases as they go, so the two kinds are mixed.
+test "a clock that races with writers, and then outlasts them, loses nothing" (seed: u64)
+    with SharedMixer = Mixer { buffer: Buffer.new(capacity) } {
+  end = 100  // No block reaches this far.
+  var rng = random.new(seed)
+  plans = List.filled_by(3, _ => {
+    List.filled_by(6, index => {
+      (random_block(edit rng, 7 * index + rng.below(7)), Duration.from_ms(1 + rng.below(20)))
+    })
+  })
+
+  writers = plans.map(_ => SharedMixer.open())
+  _ = tasks.map_index(plans.size + 1, index => {
+    if index == plans.size {
+      var now = 0
+      while SharedMixer.tick(now) < end {
+        _ = tasks.sleep(5ms)
+        now = min(now + 3, end)
+      }
+    } else {
+      for (block, delay) in plans[index] {
+        _ = tasks.sleep(delay)
+        while not SharedMixer.offer(writers[index], block) { _ = tasks.sleep(delay) }
+      }
+
+      SharedMixer.finish(writers[index])
+    }
+  })
+
+  var expected = written_in_order(plans.flatten().map(((block, _)) => block))
+  for position in expected.size..end {
     expected.push(Output { position, value: none, weight: 0.0, count: 0 })
   }
 

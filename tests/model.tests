@@ -59,7 +59,12 @@ fn Model.is_finished(self, position: Int) -> Bool {
   is_in_stream = @every_promise.any(promise => promise > position)
     or @contributions.any(item => item.position >= position)
 
-  is_in_stream and not @promises.any(promise => promise is some(from) and from <= position)
+  is_in_stream and not @is_awaited(position)
+}
+
+// Whether an open writer could still change the position.
+fn Model.is_awaited(self, position: Int) -> Bool {
+  @promises.any(promise => promise is some(from) and from <= position)
 }
 
 fn Model.output(self, position: Int) -> Output<Text> {
@@ -87,6 +92,16 @@ fn Model.release(edit self, limit: Size?) -> List<Output<Text>> {
   outputs
 }
 
+fn Model.release_before(edit self, end: Int) -> List<Output<Text>> {
+  var outputs = List<Output<Text>>()
+  while @position < end and not @is_awaited(@position) {
+    outputs.push(@output(@position))
+    @position += 1
+  }
+
+  outputs
+}
+
 // Most are near 1, some are too large or too small to add to those exactly, and a few are refused.
 fn random_weight(edit rng: random.Rng) -> F64 {
   if rng.below(30) == 0 { return F64.infinity() }
@@ -103,15 +118,19 @@ fn refusal_of(call: fn() fails Refusal) -> Refusal? {
 fn join(earlier: Text, new: Text) -> Text { "({earlier}+{new})" }
 
 test "it agrees with the model, whatever the writers do" (seed: u64) {
-  compare_with_model(seed, keys: 0, steps: 150)
+  compare_with_model(seed, keys: 0, steps: 150, has_clock: false)
 }
 
 test "it agrees with the model when writers revise and withdraw" (seed: u64) {
-  compare_with_model(seed, keys: each(1, 4), steps: 250)
+  compare_with_model(seed, keys: each(1, 4), steps: 250, has_clock: false)
+}
+
+test "it agrees with the model when a clock releases too" (seed: u64) {
+  compare_with_model(seed, keys: each(0, 4), steps: 200, has_clock: true)
 }
 
 // Each position is drawn from just around the buffer, so that many calls are refused and many not.
-fn compare_with_model(seed: u64, keys: Size, steps: Size) {
+fn compare_with_model(seed: u64, keys: Size, steps: Size, has_clock: Bool) {
   var rng = random.new(seed)
   capacity = rng.below(12)
   start = rng.below(20) - 15
@@ -121,6 +140,11 @@ fn compare_with_model(seed: u64, keys: Size, steps: Size) {
   var other_buffer = Buffer<Text>.new(capacity, start)
 
   for step in 0..steps {
+    if has_clock and rng.below(8) == 0 {
+      now = model.position - 2 + rng.below(capacity + 6)
+      expect buffer.release_before(now).list() == model.release_before(now)
+    }
+
     writer = writers.size - 1 - rng.below(min(writers.size, 3))
     at = model.position - 1 + rng.below(capacity + 4)
     key: Int? = if keys == 0 or rng.below(4) == 0 { none } else { rng.below(keys) }
