@@ -569,37 +569,77 @@ pub fn Buffer.release(edit self, limit: Size? = none) -> Released<T> {
 
   var end = @finished_before()
   if limit is some(most) and i128(@position) + most < end { end = @position + most }
-  @take_before(end)
+  start = replace(edit @position, end)
+  take_before(edit @cells, edit @keys, start, end)
 }
 
 // Takes out every position before `position`, even past the capacity or the end of the stream,
 // where they're holes. But it stops at the earliest promise of an open writer, as any release does.
 pub fn Buffer.release_before(edit self, position: Int) -> Released<T> {
+  claim result.start == old @position and result.start <= result.end and @position == result.end
+  spec has_writer = any writer: Writer { (old self).promise_of(writer) is not none }
+  claim result.end == max(
+    old @position,
+    if has_writer { min(position, (old self).finished_before()) } else { position },
+  )
+
+  // Nothing goes out that an open writer could change.
+  claim every writer: Writer {
+    if (old self).promise_of(writer) is some(promise) { result.end <= promise }
+  }
+
+  claim @end == max(old @end, result.end)
+  claim identical(self, Buffer {
+    ..old self,
+    position: @position,
+    end: @end,
+    cells: @cells,
+    keys: @keys,
+  })
+
+  claim if position <= old @position { identical(self, old self) }
+
+  // What was written at a position either goes out with it, or stays as it was.
+  claim every at: Int {
+    after = if at < @position { result.cell(at) } else { @cell(at) }
+    identical(after, (old self).cell(at))
+  }
+
+  claim every at: Int {
+    if at >= @position { identical(@place(at), (old self).place(at)) }
+  }
+
   var end = max(@position, position)
   if @writers.earliest_promise() is some(promise) { end = min(end, promise) }
   @end = max(@end, end)
-  @take_before(end)
+  start = replace(edit @position, end)
+  take_before(edit @cells, edit @keys, start, end)
 }
 
-// Takes out every position before `end`. They all have to be finished.
-inline fn Buffer.take_before(edit self, end: Int) -> Released<T> {
-  start = @position
-  stored = min(end, start + @cells.size) - start
-  var cells = Deque<Cell<T>>()
-  cells.reserve(stored)
-  spec before = @cells
-  for moved in 0..stored {
-    invariant cells.size == moved and @cells.size == before.size - moved
-    invariant every index in 0..moved { identical(cells[index], before[index]) }
-    invariant every index in 0..@cells.size { identical(@cells[index], before[moved + index]) }
+// Takes the positions before `end` out of the cells, which begin at `start`.
+inline fn take_before<T: Owned + Copy>(
+  edit cells: Deque<Cell<T>>,
+  edit keys: Box<Keys<T>>?,
+  start: Int,
+  end: Int,
+) -> Released<T> {
+  require start <= end
 
-    cells.push_back(@cells.pop_front() else panic("the cells were counted"))
+  stored = min(end, start + cells.size) - start
+  var taken = Deque<Cell<T>>()
+  taken.reserve(stored)
+  spec before = cells
+  for moved in 0..stored {
+    invariant taken.size == moved and cells.size == before.size - moved
+    invariant every index in 0..moved { identical(taken[index], before[index]) }
+    invariant every index in 0..cells.size { identical(cells[index], before[moved + index]) }
+
+    taken.push_back(cells.pop_front() else panic("the cells were counted"))
   }
 
-  if edit @keys is some(keys) { keys.forget_before(end) }
+  if edit keys is some(known) { known.forget_before(end) }
 
-  @position = end
-  Released { start, end, cells }
+  Released { start, end, cells: taken }
 }
 
 // Returns the writer's latest promise, or none if it isn't open on this buffer.

@@ -257,20 +257,30 @@ pub fn write_commutes_with_close(
   proof_only(early == late and have_same_stream(left, right) and have_same_writers(left, right))
 }
 
+// Either kind of release.
+pub type Release = finished(Size?) | before(Int)
+
+fn Release.apply(self, edit buffer: Buffer<Int>) -> Released<Int> {
+  match self {
+    :finished(limit) => buffer.release(limit)
+    :before(position) => buffer.release_before(position)
+  }
+}
+
 // A release gives the same outputs just before a block as just after it, so it can't have gone out
 // too soon. All that it changes for the block is that there may be more room.
 pub fn write_commutes_with_release(
   buffer: Buffer<Int>,
   block: Block,
   combiner: Combiner,
-  limit: Size?,
+  release: Release,
 ) -> ProofOnly<Bool> {
   claim result
 
   var left = copy buffer, right = copy buffer
   early = offer(edit left, block, combiner)
-  released_late = left.release(limit)
-  released_early = right.release(limit)
+  released_late = release.apply(edit left)
+  released_early = release.apply(edit right)
   late = offer(edit right, block, combiner)
   prove left.position == right.position
   prove released_early.has_same_outputs(released_late)
@@ -333,16 +343,16 @@ pub fn finished_outputs_are_final(
   key: Int,
   from: Int?,
   combiner: Combiner,
-  limit: Size?,
+  release: Release,
 ) -> ProofOnly<Bool> {
   claim result
 
   var untouched = copy buffer, revised = copy buffer, withdrawn = copy buffer
   _ = try_revise(edit revised, block, key, combiner)
   _ = try_withdraw(edit withdrawn, block.writer, key, from, combiner)
-  expected = untouched.release(limit)
-  after_revision = revised.release(limit)
-  after_withdrawal = withdrawn.release(limit)
+  expected = release.apply(edit untouched)
+  after_revision = release.apply(edit revised)
+  after_withdrawal = release.apply(edit withdrawn)
   proof_only(
     expected.has_same_outputs(after_revision) and expected.has_same_outputs(after_withdrawal)
   )
@@ -369,7 +379,7 @@ pub type Call =
   | withdraw(Writer, Int, Int?, Combiner)
   | promise(Writer, Int)
   | close(Writer)
-  | release(Size?)
+  | release(Release)
   | peek(Int)
 
 // The other claims are about calls that return, so a block that keeps the rules could still be lost
@@ -386,7 +396,7 @@ pub fn no_call_panics(edit buffer: Buffer<Int>, call: Call) {
       _ = try_withdraw(edit buffer, writer, key, from, combiner)
     :promise(writer, position) => _ = try_promise(edit buffer, writer, position)
     :close(writer) => buffer.close(writer)
-    :release(limit) => _ = buffer.release(limit)
+    :release(release) => _ = release.apply(edit buffer)
     :peek(position) => _ = buffer.peek(position)
   }
 }
