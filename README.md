@@ -131,28 +131,44 @@ Keys cost a program that uses none less than a tenth, in time or memory. A keyed
 bench/main.stet overlaps an hour of 48 kHz sound, four windows deep, in 5 to 6 seconds and under 15 MB. That's about 8 ns a value. Build it with `stet build bench/main.stet -o tmp/bench`.
 
 ## What's proved
-- Each position is released once, in order, with none skipped, and only after every open writer has moved past it, whichever call releases it. A `release` with no limit takes all that's finished.
-- `release_before` reaches exactly the given position, or the earliest promise of an open writer if that comes first. Its outputs are what a peek would have shown, what lies after them stays as it was, with its keys, and no promise moves. Given a position at or before the buffer's own, it gives nothing and changes nothing.
+These rules are proved for Int values, combined by a sum or the maximum. Other value types and combiners run the same code, but rely on the tests. For weights, the proofs cover which ones go into a position's total, and the arithmetic is only tested.
+
+**Releasing**
+- Each position is released once, in order, with none skipped, and only after every open writer has moved past it. That holds for both kinds of release.
+- A `release` with no limit takes all that's finished.
+- `release_before` reaches exactly the given position, or the earliest promise of an open writer if that comes first. Given a position at or before the buffer's own, it gives nothing and changes nothing.
+- A release gives what a peek would have shown, and a hole's weight is 0. Later positions stay as they were, with their keys, and no promise moves.
 - A new buffer has no writer and nothing to release. The stream reaches exactly as far as the furthest accepted opening, promise, remaining value or release, and only `release_before` goes past its end.
-- A block, with a key or without, is accepted exactly when its writer is open, it keeps the promise, it fits the capacity and its weights are valid. Otherwise it's refused for the first of its faults, in the order that NOTES.md gives. A withdrawal is accepted exactly when its writer is open and it keeps the promise. A refused opening, promise or withdrawal gives the right reason too, and no refused call changes anything.
-- An accepted block with no key combines each of its values into the right position once, adds that value's weight to the position's running total once, adds one to its count, and leaves the other positions alone. An output has the value, the rounded total and the count that its position had, and a hole's weight is 0.
-- A position's value, running total and count are what they'd be if just its remaining values had been written, in their order of arrival, given that every call passes the same combiner. A revision or a withdrawal removes exactly what that writer's key holds from its position on, and a withdrawal returns how many values that was.
-- A revision or a withdrawal changes no other writer's values, no value without a key, and nothing before the writer's promise. Either kind of release gives the same outputs just before one as just after it.
+
+**Accepting and refusing**
+- A block, with a key or without, is accepted exactly when its writer is open, it keeps the promise, it fits the capacity and its weights are valid.
+- A withdrawal is accepted exactly when its writer is open and it keeps the promise.
+- A refused call changes nothing, and gives the right reason. For a block with several faults, that's the first in the order that NOTES.md gives.
 - A writer that isn't open on a buffer can't change it, and a closed writer never becomes open again.
-- Swapping two consecutive writes with no key changes no value, no count, neither one's acceptance or refusal, and not the stream's length. It changes no weight either, given that a running total ignores the order of two numbers.
-- Swapping such a write with another writer's opening, promise or closing changes no value, weight, count, promise or refusal, and not the stream's length.
-- Either kind of release gives the same outputs just before such a write as just after it. The write's answer only differs if it was over the capacity before the release. If it's accepted both ways or refused both ways, the same is left in the buffer.
+
+**Writing, revising and withdrawing**
+- An accepted block with no key adds each value and its weight to the right position once, and adds one to that position's count. It leaves the other positions alone.
+- A revision or a withdrawal removes exactly what that writer's key holds from the given position on. It changes no other writer's values, no value without a key, and nothing before the writer's promise. A withdrawal returns how many values went.
+- A position's value, weight and count are what they'd be if the removed values had never been written, as long as every call passes the same combiner. That the values are combined in order of arrival is only tested.
+
+**Order of calls,** with a wrapping sum (`a +% b`) or the maximum as the combiner
+- Two blocks with no key, written one after the other, give the same values, counts, refusals and stream length in either order. They give the same weights too, if adding weights ignores order, which is only tested.
+- It makes no difference whether a block with no key comes just before or just after another writer opens, promises or closes.
+- A release gives the same outputs just before a write, a revision or a withdrawal as just after it.
+- Releasing first only changes whether or why a block with no key is refused if it was over the capacity. If the block is accepted both ways, or refused both ways, the same is left in the buffer.
+
+**Panics,** with those same two combiners
 - Making a buffer, opening, writing, revising, withdrawing, promising, closing, releasing, peeking and taking the next output never panic, unless memory runs out, or a count of writers or of one position's blocks reaches 2^48.
 
-The proofs are checked for the number types and combiners that this package's own programs use. Those about swaps and panics are in proved.stet, and are for Ints, with a wrapping sum or the maximum as the combiner. The rest cover calls that return. A combiner that panics, as `a + b` does when integers overflow, can leave a block partly written or partly removed.
+Your own code can still panic in a call. A `capacity` or a `limit` has to be from 0 to 2^56, so `Int.max_value()` won't do for "no limit". And a combiner that panics, as `a + b` does when integers overflow, can leave a block partly written or partly removed. The rules above say nothing about a buffer after that.
 
 ## What's only tested
 - The text of a refusal.
-- That a running total is the exact sum of its weights, rounded once, and so ignores their order. It's compared with `math.exact_sum`.
+- That a position's weight is the exact sum of its weights, rounded once, and so ignores their order. It's compared with `math.exact_sum`.
 - That another buffer's writer isn't open on this one. That rests on their random 63-bit tags being different, which fails about once in 2^63.
 - That the whole output is the same for any order of many blocks, and for tasks that race through one buffer, with a clock or without.
 - That holes past the furthest block cost a release nothing.
 - That the order of revisions and withdrawals matters only under one writer's one key.
-- Values that aren't numbers: a buffer of texts is compared with a plain model, over random calls.
+- Other value types and combiners, and that values are combined in order of arrival, as `combine(earlier, new)`. A buffer of texts, with a combiner that shows the order, is compared with a plain model over random calls.
 - That keys take bounded memory, and that a revision isn't slowed by keys elsewhere (test/cost.py). What keys cost a program that uses none was measured by hand.
 - That the examples above print what they say, with no grant but `Random.bytes` (test/readme.py).
