@@ -1,8 +1,5 @@
 # Notes
 
-## Open questions about the spec
-- **Should `release_before` overtake an open writer that's behind the clock?** Its ticket says that the buffer's position becomes the given one. But SPEC.md releases a position "only after every open writer has moved past it" (rule 2), and the ticket doesn't lift that. So the call stops at the earliest promise of an open writer, and a stalled writer still makes the buffer fall behind the clock. To overtake it, the call would have to move its promise for it, and then refuse blocks and withdrawals that keep the promise that it made (rule 5).
-
 ## Rules that must always hold
 1. Each position is released once, in order, with none skipped, whichever call releases it.
 2. No position is released while an open writer could still change it.
@@ -18,7 +15,7 @@
 ## Other rules
 - Weights don't scale values.
 - With no writer open, everything is finished up to the furthest opening, promise, remaining value or release. A closed writer's promise still counts, and a removed value doesn't.
-- `release_before` releases up to the given position, or to the earliest promise of an open writer if that comes first. It's never refused, and moves no promise. If it stops short, it doesn't remember the rest, and the stream gets no longer.
+- `release_before` releases up to the given position, or to the earliest promise of an open writer if that comes first. It never overtakes an open writer, is never refused, and moves no promise. If it stops short, it doesn't remember the rest, and the stream gets no longer.
 - `release_before` may go past the capacity and the end of the stream, which then reaches that far. A position at or before the buffer's own gives an empty result at the buffer's position, and changes nothing.
 - The combiner returns a new value, and every call is assumed to pass the same one. A call needn't survive its panic.
 - The count is of blocks, so a writer that covers a position twice counts twice. A value with a weight of 0 still counts.
