@@ -68,6 +68,44 @@ fn among_keys(others: Size, rounds: Int) -> Duration {
   Clock.monotonic() - start
 }
 
+// Each month has two forecasts, which are both revised after 5,000 orders.
+fn forecasts(months: Size) {
+  var buffer = Buffer<Int>.new(30 * months)
+  writer = buffer.open(0)
+  block = List.filled(30, 1)
+  for month in 0..months {
+    keys = [2 * month, 2 * month + 1]
+    for key in keys { buffer.write(writer, 30 * month, block, add, key: key) }
+    for _ in 0..5000 { buffer.write(writer, 30 * month, block, add) }
+    for key in keys { buffer.write(writer, 30 * month, block, add, key: key) }
+  }
+
+  buffer.close(writer)
+  check_ones(edit buffer, outputs: 30 * months, count: 5002)
+}
+
+// Each day has 500 bids, and all but the first are withdrawn.
+fn bids(days: Size) {
+  var buffer = Buffer<Int>.new(days)
+  writer = buffer.open(0)
+  for day in 0..days {
+    for bid in 0..500 { buffer.write(writer, day, [1], add, key: 500 * day + bid) }
+    for bid in 1..500 { buffer.withdraw(writer, 500 * day + bid, add) }
+  }
+
+  buffer.close(writer)
+  check_ones(edit buffer, outputs: days, count: 1)
+}
+
+// Checks that a release gives this many outputs, and that each is the sum of `count` ones.
+fn check_ones(edit buffer: Buffer<Int>, outputs: Int, count: Int) {
+  released = buffer.release().list()
+  check(released.size == outputs)
+  for output in released {
+    check(output.value == count and output.count == count and output.weight == F64(count))
+  }
+}
+
 fn check(is_right: Bool) {
   if not is_right { panic("the output is wrong") }
 }
@@ -80,6 +118,8 @@ fn main() {
     "withdrawn" => withdrawn_keys(size)
     "one" => one_key(size)
     "moving" => one_moving_key(size)
+    "forecasts" => forecasts(size)
+    "bids" => bids(size)
     "among" => Console.print("{among_keys(size, rounds: 1_000_000).float_seconds()}")
     else => panic("there's no such job")
   }

@@ -29,6 +29,13 @@ with tempfile.TemporaryDirectory() as folder:
         short, long = peak_kb(job, 50_000), peak_kb(job, 5_000_000)
         assert long < short + 2048, f"{job}: {short} KB grew to {long} KB"
 
+    for job, size, most_mb in [
+        ("forecasts", 120, 30),
+        ("bids", 3650, 15),
+    ]:
+        peak = peak_kb(job, size)
+        assert peak < most_mb * 1000, f"{job} took {peak} KB"
+
     # The factor allows for a busy machine. Visiting the other keys would take thousands of times
     # as long.
     few, many = seconds_among(10), seconds_among(200_000)
