@@ -2,6 +2,7 @@
 // combiner can't be undone, so the values that remain are combined afresh.
 
 import ./cells { Cell }
+import ./room { Room }
 import ./total { Total }
 import ./writers { Writer }
 
@@ -17,9 +18,12 @@ pub type History<T: Owned + Copy> {
   // The rest, in order of arrival. Even those with no key have to be kept apart, since the combiner
   // may not be associative.
   pub readonly entries: List<Entry<T>>,
+  room: Room,
 }
 
-pub fn History.new(take settled: Cell<T>) -> History<T> { History { settled, entries: [] } }
+pub fn History.new(take settled: Cell<T>) -> History<T> {
+  History { settled, entries: [], room: Room.new() }
+}
 
 pub fn History.add(edit self, take entry: Entry<T>) {
   claim identical(@settled, old @settled) and identical(@entries, old @entries + [entry])
@@ -38,10 +42,12 @@ pub fn History.remove(edit self, key: WriterKey, combine: pure fn(T, T) -> T) {
 
   claim is_split(without(old @entries, key), old @settled, @settled, @entries, combine)
 
+  before = @entries.size
   @entries.retain(entry => entry.key != key)
   unkeyed = @entries.find_where(entry => entry.key is not none) else @entries.size
   add_all(edit @settled, @entries[..unkeyed], combine)
   @entries.remove_range(0, unkeyed)
+  if @room.should_shrink(before, @entries.size) { @entries.shrink_to_fit() }
 }
 
 // Combines all that the position has, in order of arrival.
