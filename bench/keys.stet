@@ -97,6 +97,45 @@ fn bids(days: Size) {
   check_ones(edit buffer, outputs: days, count: 1)
 }
 
+// Each key writes a long block, and is cut back to its first value, or revised to its first two.
+fn cut_keys(keys: Size, is_revised: Bool) {
+  var buffer = Buffer<Int>.new(50_000)
+  writer = buffer.open(0)
+  block = List.filled(48_000, 1)
+  for n in 0..keys {
+    buffer.write(writer, n, block, add, key: n)
+    if is_revised {
+      buffer.write(writer, n + 1, [2], add, key: n)
+    } else {
+      buffer.withdraw(writer, n, add, from: n + 1)
+    }
+  }
+
+  buffer.close(writer)
+  expected = if is_revised { [1] + List.filled(keys - 1, 3) + [2] } else { List.filled(keys, 1) }
+  check(buffer.release().map(output => output.value else 0) == expected)
+}
+
+// Each round, a hundred keys write a block and one distant value, and the block is released.
+fn keys_cut_by_releases(rounds: Size) {
+  far = 500 * rounds
+  var buffer = Buffer<Int>.new(far + rounds)
+  writer = buffer.open(0)
+  block = List.filled(500, 1)
+  for round in 0..rounds {
+    for key in 100 * round..100 * (round + 1) {
+      buffer.write(writer, 500 * round, block, add, key: key)
+      buffer.write(writer, far + round, [1], add, key: key)
+    }
+
+    buffer.promise(writer, 500 * (round + 1))
+    check_ones(edit buffer, outputs: 500, count: 100)
+  }
+
+  buffer.close(writer)
+  check_ones(edit buffer, outputs: rounds, count: 100)
+}
+
 // Checks that a release gives this many outputs, and that each is the sum of `count` ones.
 fn check_ones(edit buffer: Buffer<Int>, outputs: Int, count: Int) {
   released = buffer.release().list()
@@ -120,6 +159,9 @@ fn main() {
     "moving" => one_moving_key(size)
     "forecasts" => forecasts(size)
     "bids" => bids(size)
+    "cut-by-withdrawals" => cut_keys(size, is_revised: false)
+    "cut-by-revisions" => cut_keys(size, is_revised: true)
+    "cut-by-releases" => keys_cut_by_releases(size)
     "among" => Console.print("{among_keys(size, rounds: 1_000_000).float_seconds()}")
     else => panic("there's no such job")
   }

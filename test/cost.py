@@ -32,6 +32,9 @@ with tempfile.TemporaryDirectory() as folder:
     for job, size, most_mb in [
         ("forecasts", 120, 30),
         ("bids", 3650, 15),
+        ("cut-by-withdrawals", 500, 30),
+        ("cut-by-revisions", 500, 30),
+        ("cut-by-releases", 150, 30),
     ]:
         peak = peak_kb(job, size)
         assert peak < most_mb * 1000, f"{job} took {peak} KB"
