@@ -22,11 +22,11 @@ fn parse_step(text: Str) -> Step {
   }
 }
 
-// Each round has two new writers, and is played one position further on.
-fn play(edit buffer: Buffer<Int>, round: Int, steps: [Step]) {
-  writers = [buffer.open(round), buffer.open(round)]
+// Each round has two new writers, and is played two positions further on.
+fn play(edit buffer: Buffer<Int>, start: Int, steps: [Step]) {
+  writers = [buffer.open(start), buffer.open(start)]
   for step in steps {
-    (writer, at) = (writers[step.writer], round + step.at)
+    (writer, at) = (writers[step.writer], start + step.at)
     block = List.filled(step.size, 1)
     for time in 0..step.times {
       key = step.key.map(first => first + time)
@@ -42,9 +42,9 @@ fn main() {
   arguments = Env.args()
   rounds = number(arguments[0])
   steps = arguments[1..].map(argument => parse_step(argument))
-  reach = rounds + (steps.map(step => step.at + step.size).max() else 0)
+  reach = 2 * rounds + (steps.map(step => step.at + step.size).max() else 0)
   var buffer = Buffer<Int>.new(reach), left = 0
-  for round in 0..rounds { play(edit buffer, round, steps) }
+  for round in 0..rounds { play(edit buffer, 2 * round, steps) }
   for position in 0..reach { left += buffer.peek(position)?.value else 0 }
   Console.print("{left}")
 }

@@ -7,17 +7,19 @@ Step = collections.namedtuple("Step", "call writer key times at size")
 
 ROUNDS = 1000
 MANY = 200
-BYTES_PER_ROUND = 2000  # For its two writers and its position.
+LONG = 1000
+BYTES_PER_ROUND = 2000  # For its two writers and its two positions.
 BYTES_PER_VALUE = 500
 
 
 def draw_step(rng):
-    writer = rng.randrange(2)
+    writer, key, at = (rng.randrange(2) for _ in range(3))
     return rng.choice([
         Step("write", writer, None, rng.choice([1, MANY]), 0, 1),
-        Step("write", writer, rng.randrange(2), 1, 0, 1),
+        Step("write", writer, key, 1, at, rng.randrange(2)),
+        Step("write", writer, key, 1, 0, LONG),
         Step("write", writer, 2, MANY, 0, 1),
-        Step("withdraw", writer, rng.randrange(2), 1, 0, 0),
+        Step("withdraw", writer, key, 1, at, 0),
         Step("withdraw", writer, rng.choice([2, 3]), MANY, 0, 0),
     ])
 
@@ -74,7 +76,7 @@ with tempfile.TemporaryDirectory() as folder:
     run("stet", "build", "bench/scene.stet", "-o", program)
 
     faults = []
-    for seed in range(30):
+    for seed in range(80):
         scene = draw_scene(random.Random(seed))
         grown = peak_kb(scene, ROUNDS) - peak_kb(scene, 1)
         allowed = ROUNDS * (BYTES_PER_ROUND + BYTES_PER_VALUE * model(scene)[1]) // 1000
