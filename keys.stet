@@ -4,21 +4,20 @@
 import ./cells { Cell }
 import ./history { Entry, History, WriterKey }
 import ./places { Place }
+import ./positions { Positions }
 
 pub type Keys<T: Owned + Copy> {
   // The positions before this one have been released.
   pub readonly start: Int,
   histories: Map<Int, History<T>>,
-  // Where each key holds a value, in ascending order. A removal takes positions off the back, and
-  // a release takes them off the front.
-  positions: Map<WriterKey, Deque<Int>>,
+  positions: Map<WriterKey, Positions>,
 }
   claim every position, history in @histories {
     position >= @start
       and history.entries.size > 0
       and every key: WriterKey { history.count_of(key) <= 1 }
   }
-  claim every _, held in @positions { held.size > 0 and is_ascending(held.items()) }
+  claim every _, own in @positions { own.held.size > 0 }
   claim every key: WriterKey {
     every position: Int { @holds(key, position) == @held_by(key).has(position) }
   }
@@ -33,8 +32,8 @@ pub fn Keys.new(start: Int) -> Keys<T> {
 pub fn Keys.ends_before(self, key: WriterKey, position: Int) -> Bool {
   claim result == @holds_nothing_from(key, position)
 
-  held = @positions.get(key) else return true
-  held[held.size - 1] < position
+  own = @positions.get(key) else return true
+  own.held[own.held.size - 1] < position
 }
 
 // Takes note of a value that's about to be added to `cell`.
@@ -44,7 +43,7 @@ pub fn Keys.record(edit self, position: Int, cell: Cell<T>, take entry: Entry<T>
   claim @has_same_others(old self, position) and @start == old @start
 
   if entry.key is some(key) {
-    @positions.get_or_insert(key, Deque()).push_back(position)
+    @positions.get_or_insert(key, Positions.new()).push_back(position)
     if not @histories.has(position) { @histories[position] = History.new(cell) }
   }
 
@@ -71,11 +70,11 @@ pub fn Keys.remove_last(
     none => identical(self, old self) and @holds_nothing_from(key, from)
   }
 
-  edit held = try @positions.get(key)
-  position = held[held.size - 1]
+  edit own = try @positions.get(key)
+  position = own.held[own.held.size - 1]
   if position < from { return none }
-  held.pop_back()
-  if held.is_empty() { @positions.swap_remove(key) }
+  own.pop_back()
+  if own.held.is_empty() { @positions.swap_remove(key) }
   prove every other: WriterKey {
     if other != key { @held_by(other) == (old self).held_by(other) }
   }
@@ -123,7 +122,7 @@ fn Keys.forget_first(edit self) {
   @start += 1
   history = @histories.swap_remove(position) else return
   for index, entry in history.entries {
-    invariant every _, held in @positions { held.size > 0 }
+    invariant every _, own in @positions { own.held.size > 0 }
     invariant every key: WriterKey {
       before = (old self).held_by(key)
       is_done = history.entries[..index].count(done => done.key == key) > 0
@@ -135,9 +134,9 @@ fn Keys.forget_first(edit self) {
     }
 
     key = entry.key else continue
-    edit held = @positions[key]
-    held.pop_front()
-    if held.is_empty() { @positions.swap_remove(key) }
+    edit own = @positions[key]
+    own.pop_front()
+    if own.held.is_empty() { @positions.swap_remove(key) }
   }
 }
 
@@ -163,11 +162,5 @@ pub spec fn Keys.has_same_others(self, before: Keys<T>, position: Int) -> Bool {
 }
 
 spec fn Keys.held_by(self, key: WriterKey) -> [Int] {
-  if @positions.get(key) is some(held) { held.items() } else { [] }
-}
-
-spec fn is_ascending(positions: [Int]) -> Bool {
-  every later in 0..positions.size {
-    every earlier in 0..later { positions[earlier] < positions[later] }
-  }
+  if @positions.get(key) is some(own) { own.held.items() } else { [] }
 }

@@ -21,7 +21,7 @@ test "a key's values are removed from the furthest back, as far as they're asked
   expect keys.remove_last(key(1), 0, add) is some((0, Cell { value: some(2), .. }))
   expect keys.remove_last(key(1), 0, add) is none
   expect keys.remove_last(key(3), 0, add) is none
-  expect keys.positions[key(1)] == Deque.of([-3])
+  expect keys.positions[key(1)].held == Deque.of([-3])
 }
 
 test "a value with no key is only kept where there's a keyed one" {
