@@ -136,6 +136,22 @@ fn keys_cut_by_releases(rounds: Size) {
   check_ones(edit buffer, outputs: rounds, count: 100)
 }
 
+// Each round schedules a sound a minute ahead, cancels it, and closes the only writer.
+fn canceled_sounds(rounds: Size) {
+  var buffer = Buffer<Int>.new(3_000_000)
+  first = buffer.open(0)
+  buffer.write(first, 5, [7], add, key: 1)
+  buffer.close(first)
+  for _ in 0..rounds {
+    sound = buffer.open(0)
+    buffer.write(sound, 2_880_000, [1], add, key: 1)
+    buffer.withdraw(sound, 1, add)
+    buffer.close(sound)
+  }
+
+  check(buffer.release().map(output => output.value) == [none, none, none, none, none, 7])
+}
+
 // Checks that a release gives this many outputs, and that each is the sum of `count` ones.
 fn check_ones(edit buffer: Buffer<Int>, outputs: Int, count: Int) {
   released = buffer.release().list()
@@ -162,6 +178,7 @@ fn main() {
     "cut-by-withdrawals" => cut_keys(size, is_revised: false)
     "cut-by-revisions" => cut_keys(size, is_revised: true)
     "cut-by-releases" => keys_cut_by_releases(size)
+    "canceled" => canceled_sounds(size)
     "among" => Console.print("{among_keys(size, rounds: 1_000_000).float_seconds()}")
     else => panic("there's no such job")
   }

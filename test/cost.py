@@ -1,5 +1,5 @@
 #!/usr/bin/env python3
-# Checks that keys take bounded memory, and that a revision isn't slowed by keys elsewhere.
+# Checks the memory and the time of long jobs that use keys.
 import os, shutil, subprocess, sys, tempfile
 
 
@@ -9,6 +9,11 @@ def run(*command):
 
 def peak_kb(job, rounds):
     return int(run("time", "-f", "%M", program, job, str(rounds)).stderr)
+
+
+# It's the processor's time, which a busy machine changes least.
+def seconds(job, size):
+    return sum(map(float, run("time", "-f", "%U %S", program, job, str(size)).stderr.split()))
 
 
 def seconds_among(others):
@@ -38,6 +43,12 @@ with tempfile.TemporaryDirectory() as folder:
     ]:
         peak = peak_kb(job, size)
         assert peak < most_mb * 1000, f"{job} took {peak} KB"
+
+    for job, size in [
+        ("canceled", 10_000),
+    ]:
+        taken = seconds(job, size)
+        assert taken < 3, f"{job} took {taken} s"
 
     # The factor allows for a busy machine. Visiting the other keys would take thousands of times
     # as long.
