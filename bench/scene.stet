@@ -4,7 +4,7 @@ import overlap { Buffer }
 
 // The call is made `times` times, and if it has a key, that's one greater each time.
 data Step { call: Call, writer: Int, key: Int?, times: Int, at: Int, size: Size }
-type Call = write | withdraw
+type Call = write | withdraw | close
 
 fn add(a: Int, b: Int) -> Int { a + b }
 
@@ -33,6 +33,7 @@ fn play(edit buffer: Buffer<Int>, start: Int, steps: [Step]) {
       match step.call {
         :write => buffer.write(writer, at, block, add, key: key)
         :withdraw => _ = buffer.withdraw(writer, key else panic("it needs a key"), add, at)
+        :close => buffer.close(writer)
       }
     }
   }

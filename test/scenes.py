@@ -1,13 +1,14 @@
 #!/usr/bin/env python3
-# Draws scenes of calls that need much memory for a moment and little afterward. Playing one many
-# times, each at a new position, may only take more memory for the little that's still needed.
+# Draws scenes of calls, plays each many times at new positions, and checks what that costs.
 import collections, os, random, shutil, subprocess, sys, tempfile
 
 Step = collections.namedtuple("Step", "call writer key times at size")
+Cost = collections.namedtuple("Cost", "peak_kb seconds")
 
 ROUNDS = 1000
 MANY = 200
 LONG = 1000
+FAR = 500_000
 BYTES_PER_ROUND = 2000  # For its two writers and its two positions.
 BYTES_PER_VALUE = 500
 
@@ -46,19 +47,38 @@ def model(scene):
     return sum(map(len, values.values())), needed, most
 
 
-def draw_scene(rng):
-    while True:
+def measure(scene, rounds):
+    steps = [" ".join(map(str, step)) for step in scene]
+    done = run("time", "-f", "%M %U %S", program, str(rounds), *steps)
+    assert int(done.stdout) == rounds * model(scene)[0], scene
+    peak_kb, user, system = done.stderr.split()
+    return Cost(int(peak_kb), float(user) + float(system))
+
+
+# A scene that needs much memory for a moment may only go on taking it for what's still needed.
+def memory_fault(rng):
+    needed, most = 0, 0
+    while not (0 < needed <= 4 and most >= MANY):
         scene = [draw_step(rng) for _ in range(rng.randrange(2, 9))]
         _, needed, most = model(scene)
-        if 0 < needed <= 4 and most >= MANY:
-            return scene
+
+    grown = measure(scene, ROUNDS).peak_kb - measure(scene, 1).peak_kb
+    allowed = ROUNDS * (BYTES_PER_ROUND + BYTES_PER_VALUE * needed) // 1000
+    if grown > allowed:
+        return f"{scene} grew by {grown} KB, and not {allowed}"
 
 
-def peak_kb(scene, rounds):
-    steps = [" ".join(map(str, step)) for step in scene]
-    done = run("time", "-f", "%M", program, str(rounds), *steps)
-    assert int(done.stdout) == rounds * model(scene)[0], scene
-    return int(done.stderr)
+# Only the first round may pay for a gap, whatever becomes of the values beyond it.
+def gap_fault(rng):
+    scene = []
+    for _ in range(rng.randrange(2, 9)):
+        call, size = rng.choice([("write", 1), ("write", 0), ("withdraw", 0)])
+        scene.append(Step(call, rng.randrange(2), rng.randrange(2), 1, rng.choice([0, FAR]), size))
+
+    scene += [Step("close", writer, None, 1, 0, 0) for writer in rng.sample(range(2), 2)]
+    slower = measure(scene, ROUNDS).seconds - measure(scene, 1).seconds
+    if slower > 0.5:
+        return f"{scene} took {slower} s more than its first round"
 
 
 def run(*command):
@@ -75,12 +95,7 @@ with tempfile.TemporaryDirectory() as folder:
     program = os.path.join(folder, "scene")
     run("stet", "build", "bench/scene.stet", "-o", program)
 
-    faults = []
-    for seed in range(80):
-        scene = draw_scene(random.Random(seed))
-        grown = peak_kb(scene, ROUNDS) - peak_kb(scene, 1)
-        allowed = ROUNDS * (BYTES_PER_ROUND + BYTES_PER_VALUE * model(scene)[1]) // 1000
-        if grown > allowed:
-            faults.append(f"{scene} grew by {grown} KB, and not {allowed}")
-
+    kinds = [(memory_fault, 80), (gap_fault, 40)]
+    found = [find(random.Random(seed)) for find, scenes in kinds for seed in range(scenes)]
+    faults = [fault for fault in found if fault]
     assert not faults, "\n".join(faults + [f"{len(faults)} scenes cost too much"])
