@@ -3,37 +3,39 @@
 
 import ./cells { Cell }
 import ./history { Entry, History, WriterKey }
+import ./holdings { Holdings }
 import ./places { Place }
-import ./positions { Positions }
+import ./writers { Writer }
 
 pub type Keys<T: Owned + Copy> {
   // The positions before this one have been released.
   pub readonly start: Int,
   histories: Map<Int, History<T>>,
-  positions: Map<WriterKey, Positions>,
+  holdings: Holdings,
 }
   claim every position, history in @histories {
     position >= @start
       and history.entries.size > 0
       and every key: WriterKey { history.count_of(key) <= 1 }
   }
-  claim every _, own in @positions { own.held.size > 0 }
   claim every key: WriterKey {
-    every position: Int { @holds(key, position) == @held_by(key).has(position) }
+    every position: Int {
+      @held_by(key).has(position) == (@holds(key, position) and @holdings.knows(key.writer))
+    }
   }
 
 pub fn Keys.new(start: Int) -> Keys<T> {
   claim result.start == start and every position: Int { result.history(position) is none }
 
-  Keys { start, histories: Map(), positions: Map() }
+  Keys { start, histories: Map(), holdings: Holdings.new() }
 }
 
 // Whether all that the key holds is before this position.
 pub fn Keys.ends_before(self, key: WriterKey, position: Int) -> Bool {
   claim result == @holds_nothing_from(key, position)
 
-  own = @positions.get(key) else return true
-  own.held[own.held.size - 1] < position
+  last = @holdings.last(key) else return true
+  last < position
 }
 
 // Takes note of a value that's about to be added to `cell`.
@@ -43,7 +45,7 @@ pub fn Keys.record(edit self, position: Int, cell: Cell<T>, take entry: Entry<T>
   claim @has_same_others(old self, position) and @start == old @start
 
   if entry.key is some(key) {
-    @positions.get_or_insert(key, Positions.new()).push_back(position)
+    @holdings.push_back(key, position)
     if not @histories.has(position) { @histories[position] = History.new(cell) }
   }
 
@@ -70,11 +72,7 @@ pub fn Keys.remove_last(
     none => identical(self, old self) and @holds_nothing_from(key, from)
   }
 
-  edit own = try @positions.get(key)
-  position = own.held[own.held.size - 1]
-  if position < from { return none }
-  own.pop_back()
-  if own.held.is_empty() { @positions.swap_remove(key) }
+  position = try @holdings.pop_back(key, from)
   prove every other: WriterKey {
     if other != key { @held_by(other) == (old self).held_by(other) }
   }
@@ -97,6 +95,9 @@ pub fn Keys.remove_last(
 
   (position, cell)
 }
+
+// Forgets the keys of a writer that has closed, and returns the furthest position that they held.
+pub fn Keys.close(edit self, writer: Writer) -> Int? { @holdings.remove_writer(writer).max() }
 
 // Forgets the positions that are being released.
 pub fn Keys.forget_before(edit self, end: Int) {
@@ -122,7 +123,6 @@ fn Keys.forget_first(edit self) {
   @start += 1
   history = @histories.swap_remove(position) else return
   for index, entry in history.entries {
-    invariant every _, own in @positions { own.held.size > 0 }
     invariant every key: WriterKey {
       before = (old self).held_by(key)
       is_done = history.entries[..index].count(done => done.key == key) > 0
@@ -133,10 +133,7 @@ fn Keys.forget_first(edit self) {
       }
     }
 
-    key = entry.key else continue
-    edit own = @positions[key]
-    own.pop_front()
-    if own.held.is_empty() { @positions.swap_remove(key) }
+    if entry.key is some(key) { @holdings.pop_front(key) }
   }
 }
 
@@ -161,6 +158,4 @@ pub spec fn Keys.has_same_others(self, before: Keys<T>, position: Int) -> Bool {
   }
 }
 
-spec fn Keys.held_by(self, key: WriterKey) -> [Int] {
-  if @positions.get(key) is some(own) { own.held.items() } else { [] }
-}
+spec fn Keys.held_by(self, key: WriterKey) -> [Int] { @holdings.held_by(key) }

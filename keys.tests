@@ -21,7 +21,7 @@ test "a key's values are removed from the furthest back, as far as they're asked
   expect keys.remove_last(key(1), 0, add) is some((0, Cell { value: some(2), .. }))
   expect keys.remove_last(key(1), 0, add) is none
   expect keys.remove_last(key(3), 0, add) is none
-  expect keys.positions[key(1)].held == Deque.of([-3])
+  expect keys.holdings.last(key(1)) == -3
 }
 
 test "a value with no key is only kept where there's a keyed one" {
@@ -38,12 +38,12 @@ test "nothing is kept of a key whose values were all removed or released" {
   }
 
   keys.forget_before(1)
-  expect keys.histories.keys() == [1] and keys.positions.size == 2
+  expect keys.histories.keys() == [1] and [0, 1].all(n => keys.holdings.last(key(n)) == 1)
   if each(true, false) {
     keys.forget_before(Int.max_value())
   } else {
     for number in 0..2 { expect keys.remove_last(key(number), 1, add) is not none }
   }
 
-  expect keys.histories.is_empty() and keys.positions.is_empty()
+  expect keys.histories.is_empty() and [0, 1].all(n => keys.holdings.last(key(n)) is none)
 }

@@ -47,18 +47,25 @@ pub type Buffer<T: Owned + Copy> {
   // The next position to be released.
   pub readonly position: Int,
   // The stream is known to reach this far: the furthest of its start, a promise, a release and the
-  // end of a block with no key. Keyed values may yet be removed, so they only count when the last
-  // open writer closes.
+  // end of a block with no key. Keyed values may yet be removed, so they only count when their
+  // writer closes.
   end: Int,
   writers: Writers,
-  // The first cell is for `position`. They only reach as far as something has been written.
+  // The first cell is for `position`. They only reach as far as something has been written, and
+  // stay when it's removed, so that writing there again needn't make them again.
   cells: Deque<Cell<T>>,
   // This is none until a key is used, so that other programs' buffers stay small and quick to make.
   keys: Box<Keys<T>>?,
 }
   claim @cells.size <= @capacity and @position + @cells.size <= Int.max_value()
   claim @position <= @end and if @keys is some(known) { known.start == @position }
-  claim if @writers.earliest_promise() is none { @position + @cells.size <= @end }
+
+  // All that's past the end of the stream is under the keys of open writers.
+  claim every position: Int {
+    if position >= @end {
+      place_in(@cells, @keys, @position, position).is_all_removable(@writers)
+    }
+  }
 
   // Nothing is remembered of a position that's released, or that has no value left.
   claim every position: Int {
@@ -515,30 +522,21 @@ pub fn Buffer.close(edit self, writer: Writer) {
   }
 
   claim @promise_of(writer) is none and @writers.has_same_others(old @writers, writer)
-  claim identical(self, Buffer { ..old self, writers: @writers, end: @end, cells: @cells })
+  claim identical(self, Buffer { ..old self, writers: @writers, end: @end, keys: @keys })
   claim every position: Int { identical(@place(position), (old self).place(position)) }
 
-  // When the last writer closes, the stream ends at the furthest value, if that's past its end.
-  claim if any other: Writer { @promise_of(other) is not none } {
-    @end == old @end and identical(@cells, old @cells)
-  } else {
-    (every position: Int { position < @end or @cell(position).count == 0 })
-      and (@end == old @end or @end > old @end and @cell(@end - 1).count > 0)
+  // The stream ends at the furthest of its keyed values, if that's past its end.
+  claim every position: Int {
+    if (old self).place(position).has_any_key_of(writer) { position < @end }
   }
+
+  claim @end == old @end or @end > old @end and (old self).place(@end - 1).has_any_key_of(writer)
 
   @writers.close(writer)
-  if @writers.earliest_promise() is not none { return }
+  edit keys = @keys else return
 
-  // Nobody is left who could remove a keyed value, so those that remain now lengthen the stream.
-  while @position + @cells.size > @end and @cells[@cells.size - 1].count == 0 {
-    invariant every position: Int {
-      identical(cell_at(@cells, position - @position), (old self).cell(position))
-    }
-
-    @cells.pop_back()
-  }
-
-  @end = max(@end, @position + @cells.size)
+  // Nobody can remove the writer's keyed values any more, so they now lengthen the stream.
+  if keys.close(writer) is some(furthest) { @end = max(@end, furthest + 1) }
 }
 
 // Takes the finished positions out of the buffer: all of them, or the first `limit`.

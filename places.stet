@@ -3,6 +3,7 @@
 
 import ./cells { Cell }
 import ./history { Entry, History, WriterKey, follows, is_split, without }
+import ./writers { Writer, Writers }
 
 // All that a buffer has for one position.
 pub spec data Place<T: Owned + Copy> { cell: Cell<T>, history: History<T>? }
@@ -16,6 +17,17 @@ pub spec fn Place.settled(self) -> Cell<T> {
 }
 
 pub spec fn Place.has(self, key: WriterKey) -> Bool { @history is some(known) and known.has(key) }
+
+pub spec fn Place.has_any_key_of(self, writer: Writer) -> Bool {
+  any number: Int { @has(WriterKey { writer, number }) }
+}
+
+// Whether each of its values is under an open writer's key.
+pub spec fn Place.is_all_removable(self, writers: Writers) -> Bool {
+  @settled().count == 0 and every entry in @entries() {
+    entry.key is some(key) and writers.promise_of(key.writer) is not none
+  }
+}
 
 // Whether the position is as if just these values had been written there, in this order. Its cell
 // is what they combine to, and those that could still be removed are kept apart.
