@@ -152,6 +152,47 @@ fn canceled_sounds(rounds: Size) {
   check(buffer.release().map(output => output.value) == [none, none, none, none, none, 7])
 }
 
+// One writer closes with a keyed block, and another writes over it with no key.
+fn over_a_closed_key(rounds: Size) {
+  var buffer = Buffer<Int>.new(100)
+  (a, b) = (buffer.open(0), buffer.open(0))
+  block = List.filled(100, 1)
+  buffer.write(a, 0, block, add, key: 1)
+  buffer.close(a)
+  for _ in 0..rounds { buffer.write(b, 0, block, add) }
+  buffer.close(b)
+  check_ones(edit buffer, outputs: 100, count: rounds + 1)
+}
+
+// Writers in turn open, write the same block under a key, and close.
+fn closed_keys(writers: Size) {
+  var buffer = Buffer<Int>.new(100)
+  block = List.filled(100, 1)
+  for _ in 0..writers {
+    writer = buffer.open(0)
+    buffer.write(writer, 0, block, add, key: 1)
+    buffer.close(writer)
+  }
+
+  check_ones(edit buffer, outputs: 100, count: writers)
+}
+
+// One writer closes with a keyed block, and another revises its own between blocks with no key.
+fn revised_over_a_closed_key(rounds: Size) {
+  var buffer = Buffer<Int>.new(100)
+  (a, b) = (buffer.open(0), buffer.open(0))
+  block = List.filled(30, 1)
+  buffer.write(a, 0, block, add, key: 1)
+  buffer.close(a)
+  for _ in 0..rounds {
+    buffer.write(b, 0, block, add)
+    buffer.write(b, 0, block, add, key: 2)
+  }
+
+  buffer.close(b)
+  check_ones(edit buffer, outputs: 30, count: rounds + 2)
+}
+
 // Checks that a release gives this many outputs, and that each is the sum of `count` ones.
 fn check_ones(edit buffer: Buffer<Int>, outputs: Int, count: Int) {
   released = buffer.release().list()
@@ -179,6 +220,9 @@ fn main() {
     "cut-by-revisions" => cut_keys(size, is_revised: true)
     "cut-by-releases" => keys_cut_by_releases(size)
     "canceled" => canceled_sounds(size)
+    "over-closed" => over_a_closed_key(size)
+    "all-closed" => closed_keys(size)
+    "revised-over-closed" => revised_over_a_closed_key(size)
     "among" => Console.print("{among_keys(size, rounds: 1_000_000).float_seconds()}")
     else => panic("there's no such job")
   }

@@ -40,12 +40,15 @@ with tempfile.TemporaryDirectory() as folder:
         ("cut-by-withdrawals", 500, 30),
         ("cut-by-revisions", 500, 30),
         ("cut-by-releases", 150, 30),
+        ("over-closed", 100_000, 10),
+        ("all-closed", 100_000, 10),
     ]:
         peak = peak_kb(job, size)
         assert peak < most_mb * 1000, f"{job} took {peak} KB"
 
     for job, size in [
         ("canceled", 10_000),
+        ("revised-over-closed", 20_000),
     ]:
         taken = seconds(job, size)
         assert taken < 3, f"{job} took {taken} s"

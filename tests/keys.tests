@@ -78,6 +78,23 @@ test "a closed writer's keyed values lengthen the stream, when another's further
   expect released(edit buffer) == [(none, 0.0, 0), ("a", 1.0, 1)]
 }
 
+fn nest(earlier: Text, new: Text) -> Text { "({earlier}{new})" }
+
+test "a closed writer's keyed values keep their places in the order of arrival" {
+  var buffer = Buffer<Text>.new(8)
+  (a, b) = (buffer.open(0), buffer.open(0))
+  buffer.write(a, 0, ["a"], nest, key: 1)
+  buffer.write(b, 0, ["b"], nest, key: 1)
+  buffer.write(a, 0, ["c"], nest, key: 2)
+  buffer.write(b, 0, ["d"], nest)
+  buffer.close(a)
+  buffer.write(b, 0, ["e"], nest)
+  expect peeked(buffer, [0]) == ["((((ab)c)d)e)"]
+  expect buffer.withdraw(b, 1, nest) == 1
+  buffer.close(b)
+  expect released(edit buffer) == [("(((ac)d)e)", 4.0, 4)]
+}
+
 test "a withdrawal leaves no trace in a float's last bits, or in the weight" {
   var buffer = Buffer<F64>.new(8)
   a = buffer.open(0)
