@@ -60,6 +60,15 @@ pub type Buffer<T: Owned + Copy> {
   claim @cells.size <= @capacity and @position + @cells.size <= Int.max_value()
   claim @position <= @end and if @keys is some(known) { known.start == @position }
 
+  // A position only keeps values apart while an open writer's key holds one of them.
+  claim every position: Int {
+    if history_in(@keys, position) is some(history) {
+      any entry in history.entries {
+        entry.key is some(key) and @writers.promise_of(key.writer) is not none
+      }
+    }
+  }
+
   // All that's past the end of the stream is under the keys of open writers.
   claim every position: Int {
     if position >= @end {

@@ -25,15 +25,24 @@ def draw_step(rng):
     ])
 
 
+# One writer closes partway through, and the other carries on.
+def with_a_close(rng, scene):
+    writer, cut = rng.randrange(2), rng.randrange(len(scene) + 1)
+    later = [step for step in scene[cut:] if step.writer != writer]
+    return scene[:cut] + [Step("close", writer, None, 1, 0, 0)] + later
+
+
 # Returns how many values a scene leaves, how many of those are needed, and the most that ever were.
-# A value is needed if it's under a key, or arrived after one that is.
+# A value is needed if it's under an open writer's key, or arrived after one that is.
 def model(scene):
     values, most = collections.defaultdict(list), 0
     for step in scene:
         keys = [None if step.key is None else (step.writer, step.key + n) for n in range(step.times)]
         removed = set(keys) - {None}
         for position, held in values.items():
-            if position >= step.at:
+            if step.call == "close":
+                held[:] = [None if key and key[0] == step.writer else key for key in held]
+            elif position >= step.at:
                 held[:] = [key for key in held if key not in removed]
         for position in range(step.at, step.at + step.size):
             values[position] += keys
@@ -56,10 +65,12 @@ def measure(scene, rounds):
 
 
 # A scene that needs much memory for a moment may only go on taking it for what's still needed.
-def memory_fault(rng):
+def memory_fault(rng, has_close):
     needed, most = 0, 0
     while not (0 < needed <= 4 and most >= MANY):
         scene = [draw_step(rng) for _ in range(rng.randrange(2, 9))]
+        if has_close:
+            scene = with_a_close(rng, scene)
         _, needed, most = model(scene)
 
     grown = measure(scene, ROUNDS).peak_kb - measure(scene, 1).peak_kb
@@ -95,7 +106,7 @@ with tempfile.TemporaryDirectory() as folder:
     program = os.path.join(folder, "scene")
     run("stet", "build", "bench/scene.stet", "-o", program)
 
-    kinds = [(memory_fault, 80), (gap_fault, 40)]
-    found = [find(random.Random(seed)) for find, scenes in kinds for seed in range(scenes)]
+    found = [memory_fault(random.Random(seed), has_close=seed >= 80) for seed in range(130)]
+    found += [gap_fault(random.Random(seed)) for seed in range(40)]
     faults = [fault for fault in found if fault]
     assert not faults, "\n".join(faults + [f"{len(faults)} scenes cost too much"])
