@@ -4,7 +4,7 @@
 import ./cells { Cell }
 import ./room { Room }
 import ./total { Total }
-import ./writers { Writer }
+import ./writers { Writer, Writers }
 
 // Keys belong to their writer, so two writers' equal numbers are different keys.
 pub data WriterKey { writer: Writer, number: Int }
@@ -12,17 +12,26 @@ pub data WriterKey { writer: Writer, number: Int }
 // One value of a block.
 pub data Entry<T: Owned + Copy> { key: WriterKey?, value: T, weight: F64 }
 
-pub type History<T: Owned + Copy> {
-  // The values that arrived before any keyed one. None can be removed, so they're kept combined.
-  pub readonly settled: Cell<T>,
-  // The rest, in order of arrival. Even those with no key have to be kept apart, since the combiner
-  // may not be associative.
-  pub readonly entries: List<Entry<T>>,
-  room: Room,
+// Whether nobody can remove it: it has no key, or its writer has closed.
+pub fn Entry.is_final(self, writers: Writers) -> Bool {
+  key = @key else return true
+  writers.has_retired(key.writer)
 }
 
+pub type History<T: Owned + Copy> {
+  // The earliest values, which are all final, so they're kept combined.
+  pub readonly settled: Cell<T>,
+  // The rest, in order of arrival. After one that can be removed, even final ones have to be kept
+  // apart, since the combiner may not be associative.
+  pub readonly entries: List<Entry<T>>,
+  // How many of the first entries are final. A close leaves them there, since it has no combiner.
+  pub readonly leading_final: Size,
+  room: Room,
+}
+  claim @leading_final <= @entries.size
+
 pub fn History.new(take settled: Cell<T>) -> History<T> {
-  History { settled, entries: [], room: Room.new() }
+  History { settled, entries: [], leading_final: 0, room: Room.new() }
 }
 
 pub fn History.add(edit self, take entry: Entry<T>) {
@@ -34,20 +43,43 @@ pub fn History.add(edit self, take entry: Entry<T>) {
   @entries.push(entry)
 }
 
-// Removes the key's value. It leaves no entries unless another key has one.
-pub fn History.remove(edit self, key: WriterKey, combine: pure fn(T, T) -> T) {
+// Removes the key's value. It leaves no entries unless another can be removed.
+pub fn History.remove(edit self, key: WriterKey, writers: Writers, combine: pure fn(T, T) -> T) {
   claim every other: WriterKey {
     @count_of(other) == if other == key { 0 } else { (old self).count_of(other) }
   }
 
-  claim is_split(without(old @entries, key), old @settled, @settled, @entries, combine)
+  claim is_split(without(old @entries, key), old @settled, @settled, @entries, writers, combine)
 
   before = @entries.size
+  @leading_final = 0
   @entries.retain(entry => entry.key != key)
-  unkeyed = @entries.find_where(entry => entry.key is not none) else @entries.size
-  add_all(edit @settled, @entries[..unkeyed], combine)
-  @entries.remove_range(0, unkeyed)
-  if @room.should_shrink(before, @entries.size) { @entries.shrink_to_fit() }
+  @shrink_from(before)
+  @count_leading_final(writers)
+  @settle(combine)
+}
+
+// It carries on from the last count, so many closes don't each pass over the same entries.
+pub fn History.count_leading_final(edit self, writers: Writers) {
+  while @leading_final < @entries.size and @entries[@leading_final].is_final(writers) {
+    @leading_final += 1
+  }
+}
+
+// Settling moves the entries that stay, so it waits until at least as many would go.
+pub fn History.is_worth_settling(self) -> Bool { 2 * @leading_final >= @entries.size }
+
+// Combines the leading final entries with the settled values, and drops them.
+pub fn History.settle(edit self, combine: pure fn(T, T) -> T) {
+  before = @entries.size
+  count = replace(edit @leading_final, 0)
+  add_all(edit @settled, @entries[..count], combine)
+  @entries.remove_range(0, count)
+  @shrink_from(before)
+}
+
+fn History.shrink_from(edit self, earlier_size: Size) {
+  if @room.should_shrink(earlier_size, @entries.size) { @entries.shrink_to_fit() }
 }
 
 // Combines all that the position has, in order of arrival.
@@ -105,17 +137,18 @@ spec fn total_after<T: Owned + Copy>(start: Total, entries: [Entry<T>]) -> Total
   total_after(start, entries[..entries.size - 1]).plus(last.weight)
 }
 
-// Whether `all` ends with `rest`, and those before have no key and turn `start` into `settled`.
+// Whether `all` ends with `rest`, and those before are final and turn `start` into `settled`.
 pub spec fn is_split<T: Owned + Copy>(
   all: [Entry<T>],
   start: Cell<T>,
   settled: Cell<T>,
   rest: [Entry<T>],
+  writers: Writers,
   combine: fn(T, T) -> T,
 ) -> Bool {
   split = all.size - rest.size
   split >= 0
     and identical(all[split..], rest)
-    and (every entry in all[..split] { entry.key is none })
+    and (every entry in all[..split] { entry.is_final(writers) })
     and follows(settled, start, all[..split], combine)
 }

@@ -1,17 +1,19 @@
-// Keeps track of what each key holds. It only has the unreleased positions that hold a keyed value,
-// and the keys that hold one.
+// Keeps track of what each key holds. It only has the unreleased positions where an open writer's
+// key holds a value, and the keys that hold one.
 
 import ./cells { Cell }
 import ./history { Entry, History, WriterKey }
 import ./holdings { Holdings }
 import ./places { Place }
-import ./writers { Writer }
+import ./writers { Writer, Writers }
 
 pub type Keys<T: Owned + Copy> {
   // The positions before this one have been released.
   pub readonly start: Int,
   histories: Map<Int, History<T>>,
   holdings: Holdings,
+  // The positions that closes have left worth settling, for the next write to settle.
+  unsettled: List<Int>,
 }
   claim every position, history in @histories {
     position >= @start
@@ -27,7 +29,7 @@ pub type Keys<T: Owned + Copy> {
 pub fn Keys.new(start: Int) -> Keys<T> {
   claim result.start == start and every position: Int { result.history(position) is none }
 
-  Keys { start, histories: Map(), holdings: Holdings.new() }
+  Keys { start, histories: Map(), holdings: Holdings.new(), unsettled: [] }
 }
 
 // Whether all that the key holds is before this position.
@@ -58,6 +60,7 @@ pub fn Keys.remove_last(
   edit self,
   key: WriterKey,
   from: Int,
+  writers: Writers,
   combine: pure fn(T, T) -> T,
 ) -> (Int, Cell<T>)? {
   claim @start == old @start
@@ -65,7 +68,7 @@ pub fn Keys.remove_last(
     some((position, cell)) => position >= from
       and (old self).history(position) is some(before)
       and before.has(key)
-      and Place { cell, history: @history(position) }.is_left_of(before, key, combine)
+      and Place { cell, history: @history(position) }.is_left_of(before, key, writers, combine)
       and (cell.count > 0 or @history(position) is none)
       and @has_same_others(old self, position)
       and @holds_nothing_from(key, position)
@@ -85,7 +88,7 @@ pub fn Keys.remove_last(
   prove (old self).holds(key, position)
 
   edit history = @histories[position]
-  history.remove(key, combine)
+  history.remove(key, writers, combine)
   cell = history.combined(combine)
   if history.entries.is_empty() { @histories.swap_remove(position) }
   prove @has_same_others(old self, position)
@@ -97,7 +100,28 @@ pub fn Keys.remove_last(
 }
 
 // Forgets the keys of a writer that has closed, and returns the furthest position that they held.
-pub fn Keys.close(edit self, writer: Writer) -> Int? { @holdings.remove_writer(writer).max() }
+pub fn Keys.close(edit self, writer: Writer, writers: Writers) -> Int? {
+  held = @holdings.remove_writer(writer)
+  for position in held {
+    edit history = @histories.get(position) else continue
+    history.count_leading_final(writers)
+    if history.leading_final == history.entries.size {
+      @histories.swap_remove(position)
+    } else if history.is_worth_settling() {
+      @unsettled.push(position)
+    }
+  }
+
+  held.max()
+}
+
+// Drops the entries that closes had to leave. Only a write takes more memory, so each one does this
+// first, wherever its block is.
+pub fn Keys.settle(edit self, combine: pure fn(T, T) -> T) {
+  for position in @unsettled.take() {
+    if edit @histories.get(position) is some(history) { history.settle(combine) }
+  }
+}
 
 // Forgets the positions that are being released.
 pub fn Keys.forget_before(edit self, end: Int) {

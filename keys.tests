@@ -17,10 +17,10 @@ test "a key's values are removed from the furthest back, as far as they're asked
   record_one(edit keys, 0, key(2))
   record_one(edit keys, 0, none)
 
-  expect keys.remove_last(key(1), 0, add) is some((1000, Cell { value: none, .. }))
-  expect keys.remove_last(key(1), 0, add) is some((0, Cell { value: some(2), .. }))
-  expect keys.remove_last(key(1), 0, add) is none
-  expect keys.remove_last(key(3), 0, add) is none
+  expect keys.remove_last(key(1), 0, Writers.new(), add) is some((1000, Cell { value: none, .. }))
+  expect keys.remove_last(key(1), 0, Writers.new(), add) is some((0, Cell { value: some(2), .. }))
+  expect keys.remove_last(key(1), 0, Writers.new(), add) is none
+  expect keys.remove_last(key(3), 0, Writers.new(), add) is none
   expect keys.holdings.last(key(1)) == -3
 }
 
@@ -42,8 +42,25 @@ test "nothing is kept of a key whose values were all removed or released" {
   if each(true, false) {
     keys.forget_before(Int.max_value())
   } else {
-    for number in 0..2 { expect keys.remove_last(key(number), 1, add) is not none }
+    for number in 0..2 {
+      expect keys.remove_last(key(number), 1, Writers.new(), add) is not none
+    }
   }
 
   expect keys.histories.is_empty() and [0, 1].all(n => keys.holdings.last(key(n)) is none)
+}
+
+test "a close forgets a position where nothing can be removed, and leaves the others to be settled" {
+  var writers = Writers.new(), keys = Keys<Int>.new(start: 0)
+  closed = WriterKey { writer: writers.open(0, tag: 7), number: 1 }
+  open = WriterKey { writer: writers.open(0, tag: 7), number: 1 }
+  for position, log in [[closed, none, none], [closed, none, open], [open, none, closed]] {
+    for owner in log { record_one(edit keys, position, owner) }
+  }
+
+  writers.close(closed.writer)
+  expect keys.close(closed.writer, writers) == 2 and not keys.histories.has(0)
+  keys.settle(add)
+  expect keys.histories[1].settled.value == 2 and keys.histories[1].entries.size == 1
+  expect keys.histories[2].entries.size == 3 and keys.unsettled.is_empty()
 }

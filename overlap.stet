@@ -204,9 +204,9 @@ pub fn Buffer.write(
   claim if succeeds and key is none {
     every position: Int {
       if entry_at(position, at, values, weights, none) is some(entry) {
-        @place(position).has_added((old self).place(position), entry, combine)
+        @cell(position).has_added((old self).cell(position), entry.value, entry.weight, combine)
       } else {
-        identical(@place(position), (old self).place(position))
+        identical(@cell(position), (old self).cell(position))
       }
     }
   }
@@ -217,7 +217,7 @@ pub fn Buffer.write(
     before = (old self).place(position)
     is_touched =
       at <= position and (position < at + values.size or revised is some(own) and before.has(own))
-    if not is_touched { identical(@place(position), before) }
+    if not is_touched { @place(position).is_settled_from(before, @writers, combine) }
   }
 
   // Each position is as if the values that it removes had never been written.
@@ -227,6 +227,7 @@ pub fn Buffer.write(
         (old self).place(position),
         key_at(position, at, revised),
         entry_at(position, at, values, weights, revised),
+        @writers,
         combine,
       )
     }
@@ -234,6 +235,7 @@ pub fn Buffer.write(
 
   if @refusal(writer, at, values.size, key) is some(reason) { fail reason }
   if weights.refusal(values.size) is some(reason) { fail reason }
+  if edit @keys is some(known) { known.settle(combine) }
   writer_key = key.map(number => WriterKey { writer, number })
   if writer_key is some(own) { _ = @remove(own, at, combine) }
   spec between = self
@@ -247,6 +249,7 @@ pub fn Buffer.write(
       (old self).place(position),
       key_at(position, at, revised),
       entry_at(position, at, values, weights, revised),
+      @writers,
       combine,
     )
   } by {
@@ -256,6 +259,7 @@ pub fn Buffer.write(
       @place(position),
       key_at(position, at, revised),
       entry_at(position, at, values, weights, revised),
+      @writers,
       combine,
     )
   }
@@ -406,6 +410,7 @@ pub fn Buffer.withdraw(
         (old self).place(position),
         key_at(position, from else promise, own),
         none,
+        @writers,
         combine,
       )
     }
@@ -417,7 +422,7 @@ pub fn Buffer.withdraw(
   removed = @remove(WriterKey { writer, number: key }, first, combine)
   prove every position: Int {
     @place(position)
-      .is_edit_of((old self).place(position), key_at(position, first, own), none, combine)
+      .is_edit_of((old self).place(position), key_at(position, first, own), none, @writers, combine)
   } by {
     steps_make_an_edit(
       (old self).place(position),
@@ -425,6 +430,7 @@ pub fn Buffer.withdraw(
       @place(position),
       key_at(position, first, own),
       none,
+      @writers,
       combine,
     )
   }
@@ -437,7 +443,7 @@ fn Buffer.remove(edit self, key: WriterKey, from: Int, combine: pure fn(T, T) ->
   claim holds_nothing_from(@keys, key, from) and result == (old self).count_held(key, from)
   claim every position: Int {
     if position >= from {
-      @place(position).has_removed((old self).place(position), key, combine)
+      @place(position).has_removed((old self).place(position), key, @writers, combine)
     } else {
       identical(@place(position), (old self).place(position))
     }
@@ -446,7 +452,7 @@ fn Buffer.remove(edit self, key: WriterKey, from: Int, combine: pure fn(T, T) ->
   edit keys = @keys else return 0
   var removed: Size = 0
   spec var done = max(from, (old self).room_before())
-  while keys.remove_last(key, from, combine) is some((position, remains)) {
+  while keys.remove_last(key, from, @writers, combine) is some((position, remains)) {
     invariant @cells.size == (old @cells).size
       and from <= done <= max(from, (old self).room_before())
       and @position <= done
@@ -456,7 +462,7 @@ fn Buffer.remove(edit self, key: WriterKey, from: Int, combine: pure fn(T, T) ->
       now = Place { cell: cell_at(@cells, other - @position), history: keys.history(other) }
       (now.history is none or now.cell.count > 0)
         and if other >= done {
-          now.has_removed((old self).place(other), key, combine)
+          now.has_removed((old self).place(other), key, @writers, combine)
         } else {
           identical(now, (old self).place(other))
         }
@@ -532,7 +538,9 @@ pub fn Buffer.close(edit self, writer: Writer) {
 
   claim @promise_of(writer) is none and @writers.has_same_others(old @writers, writer)
   claim identical(self, Buffer { ..old self, writers: @writers, end: @end, keys: @keys })
-  claim every position: Int { identical(@place(position), (old self).place(position)) }
+  claim every position: Int {
+    @place(position).is_closed_from((old self).place(position), @writers)
+  }
 
   // The stream ends at the furthest of its keyed values, if that's past its end.
   claim every position: Int {
@@ -545,7 +553,7 @@ pub fn Buffer.close(edit self, writer: Writer) {
   edit keys = @keys else return
 
   // Nobody can remove the writer's keyed values any more, so they now lengthen the stream.
-  if keys.close(writer) is some(furthest) { @end = max(@end, furthest + 1) }
+  if keys.close(writer, @writers) is some(furthest) { @end = max(@end, furthest + 1) }
 }
 
 // Takes the finished positions out of the buffer: all of them, or the first `limit`.
@@ -716,6 +724,16 @@ spec fn Buffer.cell(self, position: Int) -> Cell<T> { cell_at(@cells, position -
 
 internal spec fn Buffer.place(self, position: Int) -> Place<T> {
   place_in(@cells, @keys, @position, position)
+}
+
+// Whether the position is as if just these values had been written there, in this order.
+internal spec fn Buffer.stands_for(
+  self,
+  position: Int,
+  log: [Entry<T>],
+  combine: fn(T, T) -> T,
+) -> Bool {
+  @place(position).stands_for(log, @writers, combine)
 }
 
 spec fn place_in<T: Owned + Copy>(

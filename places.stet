@@ -31,10 +31,15 @@ pub spec fn Place.is_all_removable(self, writers: Writers) -> Bool {
 
 // Whether the position is as if just these values had been written there, in this order. Its cell
 // is what they combine to, and those that could still be removed are kept apart.
-pub spec fn Place.stands_for(self, log: [Entry<T>], combine: fn(T, T) -> T) -> Bool {
+pub spec fn Place.stands_for(
+  self,
+  log: [Entry<T>],
+  writers: Writers,
+  combine: fn(T, T) -> T,
+) -> Bool {
   opaque
   follows(@cell, Cell.hole(), log, combine)
-    and is_split(log, Cell.hole(), @settled(), @entries(), combine)
+    and is_split(log, Cell.hole(), @settled(), @entries(), writers, combine)
 }
 
 // Whether this is as if the earlier place's value under `removed` had never been written, and then
@@ -44,11 +49,14 @@ pub spec fn Place.is_edit_of(
   before: Place<T>,
   removed: WriterKey?,
   added: Entry<T>?,
+  writers: Writers,
   combine: fn(T, T) -> T,
 ) -> Bool {
   opaque
   every log: List<Entry<T>> {
-    if before.stands_for(log, combine) { @stands_for(edited(log, removed, added), combine) }
+    if before.stands_for(log, writers, combine) {
+      @stands_for(edited(log, removed, added), writers, combine)
+    }
   }
 }
 
@@ -74,11 +82,33 @@ pub spec fn Place.is_left_of(
   self,
   before: History<T>,
   key: WriterKey,
+  writers: Writers,
   combine: fn(T, T) -> T,
 ) -> Bool {
   opaque
-  is_split(without(before.entries, key), before.settled, @settled(), @entries(), combine)
+  is_split(without(before.entries, key), before.settled, @settled(), @entries(), writers, combine)
     and follows(@cell, @settled(), @entries(), combine)
+}
+
+// Whether this is the earlier place, except that some of its first entries may have been settled.
+pub spec fn Place.is_settled_from(
+  self,
+  before: Place<T>,
+  writers: Writers,
+  combine: fn(T, T) -> T,
+) -> Bool {
+  identical(@cell, before.cell)
+    and is_split(before.entries(), before.settled(), @settled(), @entries(), writers, combine)
+}
+
+// Whether this is the earlier place, except that it may have dropped entries that were all final.
+pub spec fn Place.is_closed_from(self, before: Place<T>, writers: Writers) -> Bool {
+  identical(@cell, before.cell)
+    and if @history is none {
+      every entry in before.entries() { entry.is_final(writers) }
+    } else {
+      identical(@settled(), before.settled()) and identical(@entries(), before.entries())
+    }
 }
 
 // Whether this is the earlier place with exactly one more entry.
@@ -97,10 +127,11 @@ pub spec fn Place.has_removed(
   self,
   before: Place<T>,
   key: WriterKey,
+  writers: Writers,
   combine: fn(T, T) -> T,
 ) -> Bool {
   if before.history is some(known) and known.has(key) {
-    @is_left_of(known, key, combine)
+    @is_left_of(known, key, writers, combine)
   } else {
     identical(self, before)
   }
@@ -113,10 +144,11 @@ pub proof fn steps_make_an_edit<T: Owned + Copy>(
   after: Place<T>,
   removed: WriterKey?,
   added: Entry<T>?,
+  writers: Writers,
   combine: fn(T, T) -> T,
 ) {
   require if removed is some(key) {
-    between.has_removed(before, key, combine)
+    between.has_removed(before, key, writers, combine)
   } else {
     identical(between, before)
   }
@@ -127,14 +159,19 @@ pub proof fn steps_make_an_edit<T: Owned + Copy>(
     identical(after, between)
   }
 
-  claim after.is_edit_of(before, removed, added, combine)
+  claim after.is_edit_of(before, removed, added, writers, combine)
 
   prove every log: List<Entry<T>> {
-    if before.stands_for(log, combine) { after.stands_for(edited(log, removed, added), combine) }
+    if before.stands_for(log, writers, combine) {
+      after.stands_for(edited(log, removed, added), writers, combine)
+    }
   } by {
-    if removed is some(key) { removing_filters_the_log(before, between, key, log, combine) }
+    if removed is some(key) {
+      removing_filters_the_log(before, between, key, log, writers, combine)
+    }
+
     if added is some(entry) {
-      adding_extends_the_log(between, after, entry, edited(log, removed, none), combine)
+      adding_extends_the_log(between, after, entry, edited(log, removed, none), writers, combine)
     }
   }
 }
@@ -144,10 +181,11 @@ proof fn adding_extends_the_log<T: Owned + Copy>(
   after: Place<T>,
   entry: Entry<T>,
   log: [Entry<T>],
+  writers: Writers,
   combine: fn(T, T) -> T,
 ) {
-  claim if before.stands_for(log, combine) and after.has_added(before, entry, combine) {
-    after.stands_for(log + [entry], combine)
+  claim if before.stands_for(log, writers, combine) and after.has_added(before, entry, combine) {
+    after.stands_for(log + [entry], writers, combine)
   }
 }
 
@@ -156,13 +194,18 @@ proof fn removing_filters_the_log<T: Owned + Copy>(
   after: Place<T>,
   key: WriterKey,
   log: [Entry<T>],
+  writers: Writers,
   combine: fn(T, T) -> T,
 ) {
-  claim if before.stands_for(log, combine) and after.has_removed(before, key, combine) {
-    after.stands_for(without(log, key), combine)
+  claim if before.stands_for(log, writers, combine)
+      and after.has_removed(before, key, writers, combine) {
+    after.stands_for(without(log, key), writers, combine)
   }
 
-  if not before.stands_for(log, combine) or not after.has_removed(before, key, combine) { return }
+  if not before.stands_for(log, writers, combine)
+      or not after.has_removed(before, key, writers, combine) {
+    return
+  }
 
   // The settled values have no key, so the removal leaves them alone.
   settled = log[..log.size - before.entries().size]

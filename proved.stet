@@ -369,7 +369,7 @@ pub fn a_new_position_stands_for_nothing(
   claim result
 
   buffer = Buffer<Int>.new(capacity, start)
-  proof_only(buffer.place(position).stands_for([], (a, b) => combiner.apply(a, b)))
+  proof_only(buffer.stands_for(position, [], (a, b) => combiner.apply(a, b)))
 }
 
 pub type Call =

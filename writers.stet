@@ -90,7 +90,7 @@ pub fn Writers.close(edit self, writer: Writer) {
 }
 
 // Whether the writer isn't open, and its id is used up.
-pub spec fn Writers.has_retired(self, writer: Writer) -> Bool {
+pub fn Writers.has_retired(self, writer: Writer) -> Bool {
   @promise_of(writer) is none and writer.id < @next_id
 }
 

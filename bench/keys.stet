@@ -193,6 +193,21 @@ fn revised_over_a_closed_key(rounds: Size) {
   check_ones(edit buffer, outputs: 30, count: rounds + 2)
 }
 
+// Many writers have a key at one position. They close in turn, while another adds to it.
+fn crowd(size: Size, is_oldest_first: Bool) {
+  var buffer = Buffer<Int>.new(1)
+  other = buffer.open(0)
+  writers = List.filled_by(size, _ => buffer.open(0))
+  for writer in writers { buffer.write(writer, 0, [1], add, key: 1) }
+  for index in 0..size {
+    buffer.close(writers[if is_oldest_first { index } else { size - 1 - index }])
+    buffer.write(other, 0, [1], add)
+  }
+
+  buffer.close(other)
+  check_ones(edit buffer, outputs: 1, count: 2 * size)
+}
+
 // Checks that a release gives this many outputs, and that each is the sum of `count` ones.
 fn check_ones(edit buffer: Buffer<Int>, outputs: Int, count: Int) {
   released = buffer.release().list()
@@ -223,6 +238,8 @@ fn main() {
     "over-closed" => over_a_closed_key(size)
     "all-closed" => closed_keys(size)
     "revised-over-closed" => revised_over_a_closed_key(size)
+    "oldest-first" => crowd(size, is_oldest_first: true)
+    "newest-first" => crowd(size, is_oldest_first: false)
     "among" => Console.print("{among_keys(size, rounds: 1_000_000).float_seconds()}")
     else => panic("there's no such job")
   }

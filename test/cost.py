@@ -49,6 +49,8 @@ with tempfile.TemporaryDirectory() as folder:
     for job, size in [
         ("canceled", 10_000),
         ("revised-over-closed", 20_000),
+        ("oldest-first", 200_000),
+        ("newest-first", 200_000),
     ]:
         taken = seconds(job, size)
         assert taken < 3, f"{job} took {taken} s"
