@@ -56,7 +56,7 @@ pub fn History.remove(edit self, key: WriterKey, writers: Writers, combine: pure
   @entries.retain(entry => entry.key != key)
   @shrink_from(before)
   @count_leading_final(writers)
-  @settle(combine)
+  if @leading_final > 0 { @settle(combine) }
 }
 
 // It carries on from the last count, so many closes don't each pass over the same entries.

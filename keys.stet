@@ -48,10 +48,10 @@ pub fn Keys.record(edit self, position: Int, cell: Cell<T>, take entry: Entry<T>
 
   if entry.key is some(key) {
     @holdings.push_back(key, position)
-    if not @histories.has(position) { @histories[position] = History.new(cell) }
+    @histories.get_or_insert_by(position, () => History.new(cell)).add(entry)
+  } else if edit @histories.get(position) is some(history) {
+    history.add(entry)
   }
-
-  if edit @histories.get(position) is some(history) { history.add(entry) }
 }
 
 // Removes the key's furthest value, if that's at `from` or after. Returns its position, and what
