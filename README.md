@@ -96,6 +96,27 @@ fn main() {
 
 **It never overtakes an open writer.** If one has promised less than the position that you give, the release stops at that promise, and the result's `end` says where. So before each tick, have every writer that stays open promise the tick's end, even if it's silent. If a tick does come up short and you pad it, the next result begins with the positions that you padded, so skip the outputs whose `position` has passed.
 
+```stet
+import local/overlap { Buffer, Writer }
+
+fn tick(edit mix: Buffer<Int>, writers: [Writer], end: Int) {
+  for writer in writers { mix.promise(writer, end) }
+
+  samples = mix.release_before(end).map(output => output.value else 0)
+  Console.print("before {end}: {samples}")
+}
+
+fn main() {
+  var mix = Buffer<Int>.new(capacity: 16)
+  silent = mix.open(from: 0)
+  later = mix.open(from: 10)
+  tick(edit mix, [silent, later], 4)  // before 4: [0, 0, 0, 0]
+  tick(edit mix, [silent, later], 8)  // before 8: [0, 0, 0, 0]
+  mix.write(later, 10, [7, 8], (a, b) => a + b)
+  tick(edit mix, [silent, later], 12)  // before 12: [0, 0, 7, 8]
+}
+```
+
 ## Calls
 
 | Call | What it does |

@@ -8,6 +8,7 @@ outputs = [
     ["0: 1", "1: 2", "2: 2 contributors"],
     ["day 0: 105", "day 1: 95", "day 2: 85"],
     ["0: [5, 6, 0, 0]", "4: [0, 0, 0, 0]", "8: [0, 0, 7, 8]", "12: [9, 0, 0, 0]"],
+    ["before 4: [0, 0, 0, 0]", "before 8: [0, 0, 0, 0]", "before 12: [0, 0, 7, 8]"],
 ]
 assert len(examples) == len(outputs)
 
