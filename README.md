@@ -94,13 +94,15 @@ fn main() {
 }
 ```
 
-**It never overtakes an open writer.** If one has promised less than the position that you give, the release stops at that promise, and the result's `end` says where. So before each tick, have every writer that stays open promise the tick's end, even if it's silent. If a tick does come up short and you pad it, the next result begins with the positions that you padded, so skip the outputs whose `position` has passed.
+**It never overtakes an open writer.** If one has promised less than the position that you give, the release stops at that promise, and the result's `end` says where. So before each tick, let the open writers write what they have for it. Then have each one whose promise is before the tick's end promise that end, even if it's silent. Leave the others alone: a writer that was opened for a later sound has already promised more, and a promise can't move backward. If a tick does come up short and you pad it, the next result begins with the positions that you padded, so skip the outputs whose `position` has passed.
 
 ```stet
 import local/overlap { Buffer, Writer }
 
 fn tick(edit mix: Buffer<Int>, writers: [Writer], end: Int) {
-  for writer in writers { mix.promise(writer, end) }
+  for writer in writers {
+    if mix.promise_of(writer) is some(promise) and promise < end { mix.promise(writer, end) }
+  }
 
   samples = mix.release_before(end).map(output => output.value else 0)
   Console.print("before {end}: {samples}")
