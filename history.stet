@@ -36,6 +36,7 @@ pub fn History.new(take settled: Cell<T>) -> History<T> {
 
 pub fn History.add(edit self, take entry: Entry<T>) {
   claim identical(@settled, old @settled) and identical(@entries, old @entries + [entry])
+  claim @leading_final == old @leading_final
   claim every key: WriterKey {
     @count_of(key) == (old self).count_of(key) + Int(entry.key == key)
   }
@@ -45,10 +46,11 @@ pub fn History.add(edit self, take entry: Entry<T>) {
 
 // Removes the key's value. It leaves no entries unless another can be removed.
 pub fn History.remove(edit self, key: WriterKey, writers: Writers, combine: pure fn(T, T) -> T) {
-  claim every other: WriterKey {
-    @count_of(other) == if other == key { 0 } else { (old self).count_of(other) }
+  claim @count_of(key) == 0 and every other: WriterKey {
+    if other != key { @keeps_value_of(other, old self, writers) }
   }
 
+  claim @leading_final == 0 and if @entries.size > 0 { not @entries[0].is_final(writers) }
   claim is_split(without(old @entries, key), old @settled, @settled, @entries, writers, combine)
 
   before = @entries.size
@@ -61,6 +63,11 @@ pub fn History.remove(edit self, key: WriterKey, writers: Writers, combine: pure
 
 // It carries on from the last count, so many closes don't each pass over the same entries.
 pub fn History.count_leading_final(edit self, writers: Writers) {
+  proved require @leads_with_final(writers)
+  claim @leads_with_final(writers)
+  claim if @leading_final < @entries.size { not @entries[@leading_final].is_final(writers) }
+  claim identical(self, History { ..old self, leading_final: @leading_final })
+
   while @leading_final < @entries.size and @entries[@leading_final].is_final(writers) {
     @leading_final += 1
   }
@@ -71,6 +78,10 @@ pub fn History.is_worth_settling(self) -> Bool { 2 * @leading_final >= @entries.
 
 // Combines the leading final entries with the settled values, and drops them.
 pub fn History.settle(edit self, combine: pure fn(T, T) -> T) {
+  claim @leading_final == 0 and identical(@entries, (old @entries)[old @leading_final..])
+  claim follows(@settled, old @settled, (old @entries)[..old @leading_final], combine)
+  claim every key: WriterKey { @count_of(key) <= (old self).count_of(key) }
+
   before = @entries.size
   count = replace(edit @leading_final, 0)
   add_all(edit @settled, @entries[..count], combine)
@@ -79,6 +90,8 @@ pub fn History.settle(edit self, combine: pure fn(T, T) -> T) {
 }
 
 fn History.shrink_from(edit self, earlier_size: Size) {
+  claim identical(self, History { ..old self, room: @room })
+
   if @room.should_shrink(earlier_size, @entries.size) { @entries.shrink_to_fit() }
 }
 
@@ -104,6 +117,34 @@ pub spec fn History.count_of(self, key: WriterKey) -> Int {
 }
 
 pub spec fn History.has(self, key: WriterKey) -> Bool { @count_of(key) > 0 }
+
+// Whether it has the key's value if it did before, unless that's final, and has gained none.
+pub spec fn History.keeps_value_of(
+  self,
+  key: WriterKey,
+  before: History<T>,
+  writers: Writers,
+) -> Bool {
+  @count_of(key) <= before.count_of(key)
+    and if not writers.has_retired(key.writer) { @count_of(key) == before.count_of(key) }
+}
+
+pub spec fn History.leads_with_final(self, writers: Writers) -> Bool {
+  every entry in @entries[..@leading_final] { entry.is_final(writers) }
+}
+
+// Whether an open writer's key holds it.
+pub spec fn Entry.is_removable(self, writers: Writers) -> Bool {
+  @key is some(key) and writers.promise_of(key.writer) is not none
+}
+
+// Whether `leading_final` is the index of the first entry that can be removed, and there is one.
+pub spec fn History.agrees_with(self, writers: Writers) -> Bool {
+  @leading_final < @entries.size
+    and @entries[@leading_final].is_removable(writers)
+    and @leads_with_final(writers)
+    and every entry in @entries { entry.is_final(writers) or entry.is_removable(writers) }
+}
 
 pub spec fn without<T: Owned + Copy>(entries: [Entry<T>], key: WriterKey) -> [Entry<T>] {
   entries.filter(entry => entry.key != key)

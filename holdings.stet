@@ -1,7 +1,7 @@
 // Finds the positions that a key holds, and all that a writer's keys hold.
 
 import ./history { WriterKey }
-import ./positions { Positions, is_ascending }
+import ./positions { Positions }
 import ./room { Room }
 import ./writers { Writer }
 
@@ -11,20 +11,44 @@ pub type Holdings { by_writer: Map<Writer, OwnKeys> }
 type OwnKeys { by_number: Map<Int, Positions> = Map(), room: Room = Room.new() }
   claim every _, positions in @by_number { positions.held.size > 0 }
 
-pub fn Holdings.new() -> Holdings { Holdings { by_writer: Map() } }
+pub fn Holdings.new() -> Holdings {
+  claim every writer: Writer { not result.knows(writer) }
+
+  Holdings { by_writer: Map() }
+}
 
 pub fn Holdings.last(self, key: WriterKey) -> Int? {
+  claim if result is some(last) { @has(key, last) }
+  claim every position: Int {
+    if @has(key, position) { result is some(last) and position <= last }
+  }
+
   own = try @by_writer.get(key.writer)
   (try own.by_number.get(key.number)).held.last()
 }
 
 pub fn Holdings.push_back(edit self, key: WriterKey, position: Int) {
+  proved require @ends_before(key, position)
+  claim @has(key, position) and @has_same_others(old self, key, position)
+  claim every writer: Writer {
+    @knows(writer) == (writer == key.writer or (old self).knows(writer))
+  }
+
   edit own = @by_writer.get_or_insert_by(key.writer, () => OwnKeys {})
   own.by_number.get_or_insert(key.number, Positions.new()).push_back(position)
 }
 
 // Removes and returns the key's last position, if that's at `from` or after.
 pub fn Holdings.pop_back(edit self, key: WriterKey, from: Int) -> Int? {
+  claim every writer: Writer { @knows(writer) == (old self).knows(writer) }
+  claim match result {
+    some(last) => last >= from
+      and (old self).has(key, last)
+      and @ends_before(key, last)
+      and @has_same_others(old self, key, last)
+    none => identical(self, old self) and @ends_before(key, from)
+  }
+
   edit own = try @by_writer.get(key.writer)
   edit positions = try own.by_number.get(key.number)
   last = positions.held[positions.held.size - 1]
@@ -34,7 +58,15 @@ pub fn Holdings.pop_back(edit self, key: WriterKey, from: Int) -> Int? {
 }
 
 // Removes the key's first position, unless its writer has gone.
-pub fn Holdings.pop_front(edit self, key: WriterKey) {
+pub fn Holdings.pop_front(edit self, key: WriterKey, first: ProofOnly<Int>) {
+  proved require if @knows(key.writer) { @has(key, first) }
+  proved require every position: Int {
+    if @has(key, position) { position >= first }
+  }
+
+  claim every writer: Writer { @knows(writer) == (old self).knows(writer) }
+  claim not @has(key, first) and @has_same_others(old self, key, first)
+
   edit own = @by_writer.get(key.writer) else return
   edit positions = own.by_number[key.number]
   if positions.held.size == 1 { own.remove(key.number) } else { positions.pop_front() }
@@ -42,10 +74,51 @@ pub fn Holdings.pop_front(edit self, key: WriterKey) {
 
 // Forgets the writer, and returns the positions that its keys held, in no order.
 pub fn Holdings.remove_writer(edit self, writer: Writer) -> List<Int> {
+  claim every other: Writer {
+    @knows(other) == (other != writer and (old self).knows(other))
+  }
+
+  claim every key: WriterKey {
+    every position: Int {
+      @has(key, position) == (key.writer != writer and (old self).has(key, position))
+    }
+  }
+
+  claim every key: WriterKey {
+    every position: Int {
+      if key.writer == writer and (old self).has(key, position) { result.has(position) }
+    }
+  }
+
+  claim every position in result {
+    any number: Int { (old self).has(WriterKey { writer, number }, position) }
+  }
+
   own = @by_writer.swap_remove(writer) else return []
   var all = List<Int>()
-  for _, positions in own.by_number {
-    for position in positions.held { all.push(position) }
+  for number, positions in own.by_number {
+    invariant every position in all {
+      any other: Int {
+        (old self).has(WriterKey { writer, number: other }, position)
+      }
+    }
+
+    invariant every other, done in own.by_number {
+      if not _rest.has(other) {
+        every position in done.held.items() { all.has(position) }
+      }
+    }
+
+    spec earlier = all
+    for index, position in positions.held {
+      invariant all == earlier + positions.held.items()[..index]
+
+      all.push(position)
+    }
+
+    prove every position in positions.held.items() {
+      (old self).has(WriterKey { writer, number }, position)
+    }
   }
 
   all
@@ -61,7 +134,23 @@ fn OwnKeys.remove(edit self, number: Int) {
 
 pub spec fn Holdings.knows(self, writer: Writer) -> Bool { @by_writer.has(writer) }
 
-pub spec fn Holdings.held_by(self, key: WriterKey) -> [Int] {
-  own = @by_writer.get(key.writer) else return []
-  if own.by_number.get(key.number) is some(positions) { positions.held.items() } else { [] }
+pub spec fn Holdings.has(self, key: WriterKey, position: Int) -> Bool {
+  @by_writer.get(key.writer) is some(own)
+    and own.by_number.get(key.number) is some(positions)
+    and positions.held.items().has(position)
+}
+
+spec fn Holdings.ends_before(self, key: WriterKey, end: Int) -> Bool {
+  every position: Int {
+    if @has(key, position) { position < end }
+  }
+}
+
+// Whether all is as it was before, apart from this key at this position.
+spec fn Holdings.has_same_others(self, before: Holdings, key: WriterKey, position: Int) -> Bool {
+  every other: WriterKey {
+    every at: Int {
+      (other == key and at == position) or @has(other, at) == before.has(other, at)
+    }
+  }
 }

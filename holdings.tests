@@ -10,8 +10,12 @@ test "nothing is kept of a key whose positions were all removed or released" {
   key = WriterKey { writer, number: 1 }
   var holdings = Holdings.new()
   for position in [3, 5] { holdings.push_back(key, position) }
-  for _ in 0..2 {
-    if each(true, false) { holdings.pop_front(key) } else { _ = holdings.pop_back(key, from: 0) }
+  for first in [3, 5] {
+    if each(true, false) {
+      holdings.pop_front(key, proof_only(first))
+    } else {
+      _ = holdings.pop_back(key, from: 0)
+    }
   }
 
   expect holdings.by_writer[writer].by_number.is_empty()

@@ -2,7 +2,7 @@
 // key holds a value, and the keys that hold one.
 
 import ./cells { Cell }
-import ./history { Entry, History, WriterKey }
+import ./history { Entry, History, WriterKey, follows }
 import ./holdings { Holdings }
 import ./places { Place }
 import ./writers { Writer, Writers }
@@ -18,31 +18,36 @@ pub type Keys<T: Owned + Copy> {
   claim every position, history in @histories {
     position >= @start
       and history.entries.size > 0
+      and (if history.is_worth_settling() { @unsettled.has(position) })
       and every key: WriterKey { history.count_of(key) <= 1 }
   }
   claim every key: WriterKey {
     every position: Int {
-      @held_by(key).has(position) == (@holds(key, position) and @holdings.knows(key.writer))
+      @holdings.has(key, position) == (@holds(key, position) and @holdings.knows(key.writer))
     }
   }
 
 pub fn Keys.new(start: Int) -> Keys<T> {
   claim result.start == start and every position: Int { result.history(position) is none }
+  claim every writer: Writer { not result.knows(writer) }
 
   Keys { start, histories: Map(), holdings: Holdings.new(), unsettled: [] }
 }
 
-// Whether all that the key holds is before this position.
-pub fn Keys.ends_before(self, key: WriterKey, position: Int) -> Bool {
-  claim result == @holds_nothing_from(key, position)
-
-  last = @holdings.last(key) else return true
-  last < position
-}
-
 // Takes note of a value that's about to be added to `cell`.
-pub fn Keys.record(edit self, position: Int, cell: Cell<T>, take entry: Entry<T>) {
-  require position >= @start and if entry.key is some(key) { @ends_before(key, position) }
+pub fn Keys.record(
+  edit self,
+  position: Int,
+  cell: Cell<T>,
+  take entry: Entry<T>,
+  writers: ProofOnly<Writers>,
+) {
+  proved require position >= @start and @agrees_with(writers)
+  proved require if entry.key is some(key) {
+    @holds_nothing_from(key, position) and entry.is_removable(writers)
+  }
+
+  claim @agrees_with(writers)
   claim Place { cell, history: (old self).history(position) }.is_noted_in(@history(position), entry)
   claim @has_same_others(old self, position) and @start == old @start
 
@@ -63,7 +68,8 @@ pub fn Keys.remove_last(
   writers: Writers,
   combine: pure fn(T, T) -> T,
 ) -> (Int, Cell<T>)? {
-  claim @start == old @start
+  proved require @agrees_with(writers) and writers.promise_of(key.writer) is not none
+  claim @start == old @start and @agrees_with(writers)
   claim match result {
     some((position, cell)) => position >= from
       and (old self).history(position) is some(before)
@@ -76,15 +82,6 @@ pub fn Keys.remove_last(
   }
 
   position = try @holdings.pop_back(key, from)
-  prove every other: WriterKey {
-    if other != key { @held_by(other) == (old self).held_by(other) }
-  }
-
-  prove every other: Int {
-    @held_by(key).has(other) == (other != position and (old self).held_by(key).has(other))
-  }
-
-  prove every other in @held_by(key) { other < position }
   prove (old self).holds(key, position)
 
   edit history = @histories[position]
@@ -93,16 +90,57 @@ pub fn Keys.remove_last(
   if history.entries.is_empty() { @histories.swap_remove(position) }
   prove @has_same_others(old self, position)
   prove every other: WriterKey {
-    @holds(other, position) == (other != key and (old self).holds(other, position))
+    if @knows(other.writer) {
+      @holds(other, position) == (other != key and (old self).holds(other, position))
+    }
   }
 
   (position, cell)
 }
 
 // Forgets the keys of a writer that has closed, and returns the furthest position that they held.
-pub fn Keys.close(edit self, writer: Writer, writers: Writers) -> Int? {
+pub fn Keys.close(
+  edit self,
+  writer: Writer,
+  writers: Writers,
+  earlier: ProofOnly<Writers>,
+) -> Int? {
+  proved require earlier.promise_of(writer) is not none
+  proved require @agrees_with(earlier)
+    and writers.has_same_others(earlier, writer)
+    and writers.has_retired(writer)
+  proved require every other: Writer {
+    if earlier.has_retired(other) { writers.has_retired(other) }
+  }
+
+  claim @start == old @start and @agrees_with(writers)
+  claim every position: Int {
+    is_closed(@history(position), (old self).history(position), writers)
+  }
+
+  claim if result is some(furthest) {
+    any number: Int { (old self).holds(WriterKey { writer, number }, furthest) }
+  }
+
+  claim every key: WriterKey {
+    every position: Int {
+      if key.writer == writer and (old self).holds(key, position) {
+        result is some(furthest) and position <= furthest
+      }
+    }
+  }
+
   held = @holdings.remove_writer(writer)
-  for position in held {
+  for index, position in held {
+    invariant every at: Int { is_closed(@history(at), (old self).history(at), writers) }
+    invariant every at, history in @histories {
+      history.leads_with_final(writers)
+        and (if history.is_worth_settling() { @unsettled.has(at) })
+        and (held[index..].has(at)
+          or history.leading_final < history.entries.size
+            and not history.entries[history.leading_final].is_final(writers))
+    }
+
     edit history = @histories.get(position) else continue
     history.count_leading_final(writers)
     if history.leading_final == history.entries.size {
@@ -117,8 +155,26 @@ pub fn Keys.close(edit self, writer: Writer, writers: Writers) -> Int? {
 
 // Drops the entries that closes had to leave. Only a write takes more memory, so each one does this
 // first, wherever its block is.
-pub fn Keys.settle(edit self, combine: pure fn(T, T) -> T) {
-  for position in @unsettled.take() {
+pub fn Keys.settle(edit self, writers: ProofOnly<Writers>, combine: pure fn(T, T) -> T) {
+  proved require @agrees_with(writers)
+  claim @start == old @start and @agrees_with(writers)
+  claim every position: Int {
+    is_settled(@history(position), (old self).history(position), combine)
+  }
+
+  claim identical(@holdings, old @holdings)
+  claim every position: Int {
+    if @history(position) is some(history) { not history.is_worth_settling() }
+  }
+
+  unsettled = @unsettled.take()
+  for index, position in unsettled {
+    invariant every at: Int { is_settled(@history(at), (old self).history(at), combine) }
+    invariant every at, history in @histories {
+      (if history.is_worth_settling() { unsettled[index..].has(at) })
+        and every key: WriterKey { history.count_of(key) <= 1 }
+    }
+
     if edit @histories.get(position) is some(history) { history.settle(combine) }
   }
 }
@@ -126,6 +182,7 @@ pub fn Keys.settle(edit self, combine: pure fn(T, T) -> T) {
 // Forgets the positions that are being released.
 pub fn Keys.forget_before(edit self, end: Int) {
   require end >= @start
+  claim @knows_same_writers(old self)
   claim @start == end and every position in end..=Int.max_value() {
     identical(@history(position), (old self).history(position))
   }
@@ -141,23 +198,23 @@ pub fn Keys.forget_before(edit self, end: Int) {
 
 fn Keys.forget_first(edit self) {
   require @start < Int.max_value()
+  claim @knows_same_writers(old self)
   claim @start == old @start + 1 and @has_same_others(old self, old @start)
 
   position = @start
   @start += 1
   history = @histories.swap_remove(position) else return
   for index, entry in history.entries {
+    invariant every writer: Writer { @holdings.knows(writer) == (old self).knows(writer) }
     invariant every key: WriterKey {
-      before = (old self).held_by(key)
       is_done = history.entries[..index].count(done => done.key == key) > 0
-      if is_done {
-        before.size > 0 and before[0] == position and @held_by(key) == before[1..]
-      } else {
-        @held_by(key) == before
+      every at: Int {
+        @holdings.has(key, at)
+          == ((old @holdings).has(key, at) and not (is_done and at == position))
       }
     }
 
-    if entry.key is some(key) { @holdings.pop_front(key) }
+    if entry.key is some(key) { @holdings.pop_front(key, proof_only(position)) }
   }
 }
 
@@ -182,4 +239,51 @@ pub spec fn Keys.has_same_others(self, before: Keys<T>, position: Int) -> Bool {
   }
 }
 
-spec fn Keys.held_by(self, key: WriterKey) -> [Int] { @holdings.held_by(key) }
+pub spec fn Keys.knows(self, writer: Writer) -> Bool { @holdings.knows(writer) }
+
+spec fn Keys.knows_same_writers(self, before: Keys<T>) -> Bool {
+  every writer: Writer { @knows(writer) == before.knows(writer) }
+}
+
+// Whether it has taken note of every writer that has closed, and of no other.
+pub spec fn Keys.agrees_with(self, writers: Writers) -> Bool {
+  opaque
+  (every writer: Writer {
+    if @knows(writer) { writers.promise_of(writer) is not none }
+  })
+    and (every key: WriterKey {
+      every position: Int {
+        if @holds(key, position) { @knows(key.writer) or writers.has_retired(key.writer) }
+      }
+    })
+    and every position: Int {
+      if @history(position) is some(history) { history.agrees_with(writers) }
+    }
+}
+
+// Whether a history has the same values as before, or has gone since they're all final.
+pub spec fn is_closed<T: Owned + Copy>(
+  after: History<T>?,
+  before: History<T>?,
+  writers: Writers,
+) -> Bool {
+  earlier = before else return after is none
+  match after {
+    some(now) => identical(now.settled, earlier.settled) and identical(now.entries, earlier.entries)
+    none => every entry in earlier.entries { entry.is_final(writers) }
+  }
+}
+
+// Whether a history is as it was before, or has had its leading final entries settled.
+pub spec fn is_settled<T: Owned + Copy>(
+  after: History<T>?,
+  before: History<T>?,
+  combine: fn(T, T) -> T,
+) -> Bool {
+  earlier = before else return after is none
+  now = after else return false
+  identical(now, earlier)
+    or now.leading_final == 0
+      and identical(now.entries, earlier.entries[earlier.leading_final..])
+      and follows(now.settled, earlier.settled, earlier.entries[..earlier.leading_final], combine)
+}

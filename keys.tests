@@ -8,7 +8,12 @@ fn key(number: Int) -> WriterKey {
 }
 
 fn record_one(edit keys: Keys<Int>, position: Int, key: WriterKey?) {
-  keys.record(position, Cell.hole(), Entry { key, value: 1, weight: 1.0 })
+  keys.record(
+    position,
+    Cell.hole(),
+    Entry { key, value: 1, weight: 1.0 },
+    proof_only(Writers.new()),
+  )
 }
 
 test "a key's values are removed from the furthest back, as far as they're asked for" {
@@ -58,9 +63,10 @@ test "a close forgets a position where nothing can be removed, and leaves the ot
     for owner in log { record_one(edit keys, position, owner) }
   }
 
+  earlier = copy writers
   writers.close(closed.writer)
-  expect keys.close(closed.writer, writers) == 2 and not keys.histories.has(0)
-  keys.settle(add)
+  expect keys.close(closed.writer, writers, proof_only(earlier)) == 2 and not keys.histories.has(0)
+  keys.settle(proof_only(writers), add)
   expect keys.histories[1].settled.value == 2 and keys.histories[1].entries.size == 1
   expect keys.histories[2].entries.size == 3 and keys.unsettled.is_empty()
 }

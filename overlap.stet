@@ -7,7 +7,9 @@ import clock { random_id }
 import ./cells { Cell }
 import ./history { Entry, History, WriterKey }
 import ./keys { Keys }
-import ./places { Place, steps_make_an_edit }
+import ./places {
+  Place, all_stay_removable, closing_keeps_the_log, others_stay_removable, steps_make_an_edit,
+}
 import ./total { Total }
 import ./writers { Writers }
 
@@ -59,6 +61,7 @@ pub type Buffer<T: Owned + Copy> {
 }
   claim @cells.size <= @capacity and @position + @cells.size <= Int.max_value()
   claim @position <= @end and if @keys is some(known) { known.start == @position }
+  claim if @keys is some(known) { known.agrees_with(@writers) }
 
   // A position only keeps values apart while an open writer's key holds one of them.
   claim every position: Int {
@@ -211,6 +214,8 @@ pub fn Buffer.write(
     }
   }
 
+  claim if key is none { @has_same_keyed_values(old self) }
+
   // Outside the block, it only touches what this writer's key holds from `at` on.
   spec revised = if key is some(number) { some(WriterKey { writer, number }) } else { none }
   claim every position: Int {
@@ -218,6 +223,11 @@ pub fn Buffer.write(
     is_touched =
       at <= position and (position < at + values.size or revised is some(own) and before.has(own))
     if not is_touched { @place(position).is_settled_from(before, @writers, combine) }
+  }
+
+  // Every position is left keeping apart at most twice as many values as it has to.
+  claim if succeeds {
+    every position: Int { @place(position).is_mostly_needed() }
   }
 
   // Each position is as if the values that it removes had never been written.
@@ -235,13 +245,27 @@ pub fn Buffer.write(
 
   if @refusal(writer, at, values.size, key) is some(reason) { fail reason }
   if weights.refusal(values.size) is some(reason) { fail reason }
-  if edit @keys is some(known) { known.settle(combine) }
+  @settle(combine)
+  spec settled = self
   writer_key = key.map(number => WriterKey { writer, number })
   if writer_key is some(own) { _ = @remove(own, at, combine) }
   spec between = self
-  if not values.is_empty() {
-    add_block(edit @cells, edit @keys, @position, at, values, weights, writer_key, combine)
-    if key is none { @end = max(@end, at + values.size) }
+  prove every position: Int {
+    if key_at(position, at, revised) is some(own) {
+      between.place(position).has_removed(settled.place(position), own, @writers, combine)
+    } else {
+      identical(between.place(position), settled.place(position))
+    }
+  }
+
+  if not values.is_empty() { @add(at, values, weights, writer_key, combine) }
+
+  prove every position: Int {
+    if entry_at(position, at, values, weights, revised) is some(entry) {
+      @place(position).has_added(between.place(position), entry, combine)
+    } else {
+      identical(@place(position), between.place(position))
+    }
   }
 
   prove every position: Int {
@@ -255,6 +279,7 @@ pub fn Buffer.write(
   } by {
     steps_make_an_edit(
       (old self).place(position),
+      settled.place(position),
       between.place(position),
       @place(position),
       key_at(position, at, revised),
@@ -263,6 +288,66 @@ pub fn Buffer.write(
       combine,
     )
   }
+}
+
+// Settles what closes have left, now that there's a combiner.
+inline fn Buffer.settle(edit self, combine: pure fn(T, T) -> T) {
+  claim identical(self, Buffer { ..old self, keys: @keys }) and @has_same_keyed_values(old self)
+  claim every position: Int {
+    @place(position).is_settled_from((old self).place(position), @writers, combine)
+      and @place(position).is_mostly_needed()
+  }
+
+  if edit @keys is some(known) { known.settle(proof_only(@writers), combine) }
+  prove every position: Int {
+    if position >= @end {
+      place_in(@cells, @keys, @position, position).is_all_removable(@writers)
+    }
+  } by {
+    all_stay_removable(
+      (old self).place(position),
+      place_in(@cells, @keys, @position, position),
+      none,
+      @writers,
+      combine,
+    )
+  }
+}
+
+// Adds an accepted block, whose key holds nothing from `at` on.
+inline fn Buffer.add(
+  edit self,
+  at: Int,
+  values: [T],
+  weights: Weights,
+  key: WriterKey?,
+  combine: pure fn(T, T) -> T,
+) {
+  proved require @position <= at < at + values.size <= @room_before()
+  proved require can_record(@keys, @position, at, key, @writers)
+  claim identical(self, Buffer { ..old self, end: @end, cells: @cells, keys: @keys })
+  claim @end == if key is none { max(old @end, at + values.size) } else { old @end }
+  claim if key is none { @has_same_keyed_values(old self) }
+  claim every position: Int {
+    before = (old self).place(position)
+    match entry_at(position, at, values, weights, key) {
+      some(entry) => @place(position).has_added(before, entry, combine)
+      none => identical(@place(position), before)
+    }
+  }
+
+  add_block(
+    edit @cells,
+    edit @keys,
+    @position,
+    at,
+    values,
+    weights,
+    key,
+    proof_only(@writers),
+    combine,
+  )
+  if key is none { @end = max(@end, at + values.size) }
 }
 
 // Adds an accepted block to the cells, which begin at `start`.
@@ -274,11 +359,13 @@ inline fn add_block<T: Owned + Copy>(
   values: [T],
   weights: Weights,
   key: WriterKey?,
+  writers: ProofOnly<Writers>,
   combine: pure fn(T, T) -> T,
 ) {
   require start <= at
+  proved require can_record(keys, start, at, key, writers)
   claim cells.size == max(old cells.size, at - start + values.size)
-  claim if keys is some(known) { known.start == start }
+  claim if keys is some(known) { known.start == start and known.agrees_with(writers) }
   claim every position: Int {
     before = place_in(old cells, old keys, start, position)
     after = place_in(cells, keys, start, position)
@@ -296,7 +383,7 @@ inline fn add_block<T: Owned + Copy>(
   }
 
   if key is not none or keys is not none {
-    record_block(edit keys, start, cells, at, values, weights, key)
+    record_block(edit keys, start, cells, at, values, weights, key, writers)
   }
 
   spec grown = cells.size
@@ -328,13 +415,10 @@ fn record_block<T: Owned + Copy>(
   values: [T],
   weights: Weights,
   key: WriterKey?,
+  writers: ProofOnly<Writers>,
 ) {
-  require start <= at
-    and if keys is some(known) {
-      known.start == start and if key is some(own) { known.ends_before(own, at) }
-    }
-
-  claim keys is some(known) and known.start == start
+  proved require start <= at and can_record(keys, start, at, key, writers)
+  claim keys is some(known) and known.start == start and known.agrees_with(writers)
   claim every position: Int {
     if entry_at(position, at, values, weights, key) is some(entry) {
       Place {
@@ -349,7 +433,7 @@ fn record_block<T: Owned + Copy>(
   if keys is none { keys = Box.of(Keys.new(start)) }
   edit known = keys else panic("they were just made")
   for index, value in values {
-    invariant known.start == start
+    invariant known.start == start and known.agrees_with(writers)
     invariant every position: Int {
       if position < at + index and entry_at(position, at, values, weights, key) is some(entry) {
         Place {
@@ -361,11 +445,8 @@ fn record_block<T: Owned + Copy>(
       }
     }
 
-    known.record(at + index, cells[at - start + index], Entry {
-      key,
-      value,
-      weight: weights.at(index),
-    })
+    entry = Entry { key, value, weight: weights.at(index) }
+    known.record(at + index, cells[at - start + index], entry, writers)
   }
 }
 
@@ -426,6 +507,7 @@ pub fn Buffer.withdraw(
   } by {
     steps_make_an_edit(
       (old self).place(position),
+      (old self).place(position),
       @place(position),
       @place(position),
       key_at(position, first, own),
@@ -439,6 +521,7 @@ pub fn Buffer.withdraw(
 }
 
 fn Buffer.remove(edit self, key: WriterKey, from: Int, combine: pure fn(T, T) -> T) -> Size {
+  proved require @promise_of(key.writer) is not none
   claim identical(self, Buffer { ..old self, cells: @cells, keys: @keys })
   claim holds_nothing_from(@keys, key, from) and result == (old self).count_held(key, from)
   claim every position: Int {
@@ -449,6 +532,10 @@ fn Buffer.remove(edit self, key: WriterKey, from: Int, combine: pure fn(T, T) ->
     }
   }
 
+  claim every position: Int {
+    if (old self).place(position).is_mostly_needed() { @place(position).is_mostly_needed() }
+  }
+
   edit keys = @keys else return 0
   var removed: Size = 0
   spec var done = max(from, (old self).room_before())
@@ -457,6 +544,7 @@ fn Buffer.remove(edit self, key: WriterKey, from: Int, combine: pure fn(T, T) ->
       and from <= done <= max(from, (old self).room_before())
       and @position <= done
       and removed <= @capacity
+    invariant keys.agrees_with(@writers)
     invariant keys.holds_nothing_from(key, done) and removed == (old self).count_held(key, done)
     invariant every other: Int {
       now = Place { cell: cell_at(@cells, other - @position), history: keys.history(other) }
@@ -474,6 +562,21 @@ fn Buffer.remove(edit self, key: WriterKey, from: Int, combine: pure fn(T, T) ->
     @cells[position - @position] = remains
     removed += 1
     spec done = position
+  }
+
+  proof counts_no_more(old self, key, from, done)
+  prove every position: Int {
+    if position >= @end {
+      place_in(@cells, @keys, @position, position).is_all_removable(@writers)
+    }
+  } by {
+    all_stay_removable(
+      (old self).place(position),
+      place_in(@cells, @keys, @position, position),
+      key,
+      @writers,
+      combine,
+    )
   }
 
   removed
@@ -549,11 +652,29 @@ pub fn Buffer.close(edit self, writer: Writer) {
 
   claim @end == old @end or @end > old @end and (old self).place(@end - 1).has_any_key_of(writer)
 
+  if @promise_of(writer) is none { return }
+  spec earlier = @writers
   @writers.close(writer)
   edit keys = @keys else return
 
   // Nobody can remove the writer's keyed values any more, so they now lengthen the stream.
-  if keys.close(writer, @writers) is some(furthest) { @end = max(@end, furthest + 1) }
+  if keys.close(writer, @writers, proof_only(earlier)) is some(furthest) {
+    @end = max(@end, furthest + 1)
+  }
+
+  prove every position: Int {
+    if position >= @end {
+      place_in(@cells, @keys, @position, position).is_all_removable(@writers)
+    }
+  } by {
+    others_stay_removable(
+      (old self).place(position),
+      place_in(@cells, @keys, @position, position),
+      writer,
+      earlier,
+      @writers,
+    )
+  }
 }
 
 // Takes the finished positions out of the buffer: all of them, or the first `limit`.
@@ -708,7 +829,50 @@ internal spec fn Buffer.has_same_extent(self, other: Buffer<T>) -> Bool {
 }
 
 internal spec fn Buffer.has_same_cells(self, other: Buffer<T>) -> Bool {
-  every position: Int { identical(@place(position), other.place(position)) }
+  every position: Int { identical(@cell(position), other.cell(position)) }
+}
+
+// Whether each open writer's keys hold values at the same positions as before.
+spec fn Buffer.has_same_keyed_values(self, before: Buffer<T>) -> Bool {
+  every key: WriterKey {
+    every position: Int {
+      if @promise_of(key.writer) is not none {
+        @place(position).has(key) == before.place(position).has(key)
+      }
+    }
+  }
+}
+
+// Whether nothing but closes has happened to the position since the earlier buffer.
+internal spec fn Buffer.is_unwritten_since(self, before: Buffer<T>, position: Int) -> Bool {
+  (identical(@place(position), before.place(position))
+      or @place(position).is_closed_from(before.place(position), @writers))
+    and every writer: Writer {
+      if before.writers.has_retired(writer) { @writers.has_retired(writer) }
+    }
+}
+
+internal proof fn log_is_kept<T: Owned + Copy>(
+  before: Buffer<T>,
+  after: Buffer<T>,
+  position: Int,
+  log: [Entry<T>],
+  combine: fn(T, T) -> T,
+) {
+  claim if after.is_unwritten_since(before, position)
+      and before.stands_for(position, log, combine) {
+    after.stands_for(position, log, combine)
+  }
+
+  if not after.is_unwritten_since(before, position) { return }
+  closing_keeps_the_log(
+    before.place(position),
+    after.place(position),
+    log,
+    before.writers,
+    after.writers,
+    combine,
+  )
 }
 
 internal spec fn Released.has_same_outputs(self, other: Released<T>) -> Bool {
@@ -757,6 +921,20 @@ spec fn holds_nothing_from<T: Owned + Copy>(
   if keys is some(known) { known.holds_nothing_from(key, from) } else { true }
 }
 
+// Whether the keys are up to date, and ready for a block at `at` under this key or none.
+spec fn can_record<T: Owned + Copy>(
+  keys: Box<Keys<T>>?,
+  start: Int,
+  at: Int,
+  key: WriterKey?,
+  writers: Writers,
+) -> Bool {
+  (if keys is some(known) { known.start == start and known.agrees_with(writers) })
+    and if key is some(own) {
+      writers.promise_of(own.writer) is not none and holds_nothing_from(keys, own, at)
+    }
+}
+
 // The key that loses its value at this position, when it's removed from `from` on.
 spec fn key_at(position: Int, from: Int, key: WriterKey?) -> WriterKey? {
   if position >= from { key } else { none }
@@ -775,6 +953,16 @@ proof fn counts_one_more<T: Owned + Copy>(buffer: Buffer<T>, key: WriterKey, hel
   decreases next - held
 
   if next > held + 1 { counts_one_more(buffer, key, held, next - 1) }
+}
+
+proof fn counts_no_more<T: Owned + Copy>(buffer: Buffer<T>, key: WriterKey, from: Int, next: Int) {
+  require from <= next <= max(from, buffer.room_before())
+  require every position in from..next { not buffer.place(position).has(key) }
+  claim buffer.count_held(key, from) == buffer.count_held(key, next)
+
+  decreases next - from
+
+  if next > from { counts_no_more(buffer, key, from, next - 1) }
 }
 
 // What a block has for this position.

@@ -16,6 +16,11 @@ pub spec fn Place.settled(self) -> Cell<T> {
   if @history is some(known) { known.settled } else { @cell }
 }
 
+pub spec fn Place.leading_final(self) -> Int { @history?.leading_final else 0 }
+
+// Whether at least half of its entries are from the first one that can be removed on.
+pub spec fn Place.is_mostly_needed(self) -> Bool { 2 * @leading_final() <= @entries().size }
+
 pub spec fn Place.has(self, key: WriterKey) -> Bool { @history is some(known) and known.has(key) }
 
 pub spec fn Place.has_any_key_of(self, writer: Writer) -> Bool {
@@ -24,9 +29,7 @@ pub spec fn Place.has_any_key_of(self, writer: Writer) -> Bool {
 
 // Whether each of its values is under an open writer's key.
 pub spec fn Place.is_all_removable(self, writers: Writers) -> Bool {
-  @settled().count == 0 and every entry in @entries() {
-    entry.key is some(key) and writers.promise_of(key.writer) is not none
-  }
+  @settled().count == 0 and every entry in @entries() { entry.is_removable(writers) }
 }
 
 // Whether the position is as if just these values had been written there, in this order. Its cell
@@ -60,7 +63,7 @@ pub spec fn Place.is_edit_of(
   }
 }
 
-spec fn edited<T: Owned + Copy>(
+pub spec fn edited<T: Owned + Copy>(
   log: [Entry<T>],
   removed: WriterKey?,
   added: Entry<T>?,
@@ -73,7 +76,9 @@ spec fn edited<T: Owned + Copy>(
 pub spec fn Place.is_noted_in(self, history: History<T>?, entry: Entry<T>) -> Bool {
   (history is none) == (@history is none and entry.key is none)
     and if history is some(known) {
-      identical(known.settled, @settled()) and identical(known.entries, @entries() + [entry])
+      identical(known.settled, @settled())
+        and identical(known.entries, @entries() + [entry])
+        and known.leading_final == @leading_final()
     }
 }
 
@@ -88,6 +93,7 @@ pub spec fn Place.is_left_of(
   opaque
   is_split(without(before.entries, key), before.settled, @settled(), @entries(), writers, combine)
     and follows(@cell, @settled(), @entries(), combine)
+    and @leading_final() == 0
 }
 
 // Whether this is the earlier place, except that some of its first entries may have been settled.
@@ -97,8 +103,17 @@ pub spec fn Place.is_settled_from(
   writers: Writers,
   combine: fn(T, T) -> T,
 ) -> Bool {
-  identical(@cell, before.cell)
-    and is_split(before.entries(), before.settled(), @settled(), @entries(), writers, combine)
+  identical(@cell, before.cell) and @has_settled_entries_of(before, writers, combine)
+}
+
+spec fn Place.has_settled_entries_of(
+  self,
+  before: Place<T>,
+  writers: Writers,
+  combine: fn(T, T) -> T,
+) -> Bool {
+  opaque
+  is_split(before.entries(), before.settled(), @settled(), @entries(), writers, combine)
 }
 
 // Whether this is the earlier place, except that it may have dropped entries that were all final.
@@ -137,9 +152,10 @@ pub spec fn Place.has_removed(
   }
 }
 
-// Removing a key's value and then adding an entry is an edit. Either step may be left out.
+// Settling, removing a key's value and then adding an entry is an edit. Any step may be left out.
 pub proof fn steps_make_an_edit<T: Owned + Copy>(
   before: Place<T>,
+  settled: Place<T>,
   between: Place<T>,
   after: Place<T>,
   removed: WriterKey?,
@@ -147,10 +163,11 @@ pub proof fn steps_make_an_edit<T: Owned + Copy>(
   writers: Writers,
   combine: fn(T, T) -> T,
 ) {
+  require identical(settled, before) or settled.is_settled_from(before, writers, combine)
   require if removed is some(key) {
-    between.has_removed(before, key, writers, combine)
+    not writers.has_retired(key.writer) and between.has_removed(settled, key, writers, combine)
   } else {
-    identical(between, before)
+    identical(between, settled)
   }
 
   require if added is some(entry) {
@@ -166,14 +183,55 @@ pub proof fn steps_make_an_edit<T: Owned + Copy>(
       after.stands_for(edited(log, removed, added), writers, combine)
     }
   } by {
+    settling_keeps_the_log(before, settled, log, writers, combine)
     if removed is some(key) {
-      removing_filters_the_log(before, between, key, log, writers, combine)
+      removing_filters_the_log(settled, between, key, log, writers, combine)
     }
 
     if added is some(entry) {
       adding_extends_the_log(between, after, entry, edited(log, removed, none), writers, combine)
     }
   }
+}
+
+proof fn settling_keeps_the_log<T: Owned + Copy>(
+  before: Place<T>,
+  after: Place<T>,
+  log: [Entry<T>],
+  writers: Writers,
+  combine: fn(T, T) -> T,
+) {
+  claim if before.stands_for(log, writers, combine)
+      and after.is_settled_from(before, writers, combine) {
+    after.stands_for(log, writers, combine)
+  }
+
+  if not before.stands_for(log, writers, combine)
+      or not after.is_settled_from(before, writers, combine) {
+    return
+  }
+
+  settled = log[..log.size - before.entries().size]
+  now_settled = before.entries()[..before.entries().size - after.entries().size]
+  runs_join(Cell.hole(), before.settled(), after.settled(), settled, now_settled, combine)
+  prove identical(log[..log.size - after.entries().size], settled + now_settled)
+}
+
+// Opening, promising, closing and releasing leave a position standing for the same values.
+pub proof fn closing_keeps_the_log<T: Owned + Copy>(
+  before: Place<T>,
+  after: Place<T>,
+  log: [Entry<T>],
+  earlier: Writers,
+  writers: Writers,
+  combine: fn(T, T) -> T,
+) {
+  require identical(after, before) or after.is_closed_from(before, writers)
+  require every writer: Writer {
+    if earlier.has_retired(writer) { writers.has_retired(writer) }
+  }
+
+  claim if before.stands_for(log, earlier, combine) { after.stands_for(log, writers, combine) }
 }
 
 proof fn adding_extends_the_log<T: Owned + Copy>(
@@ -197,6 +255,7 @@ proof fn removing_filters_the_log<T: Owned + Copy>(
   writers: Writers,
   combine: fn(T, T) -> T,
 ) {
+  require not writers.has_retired(key.writer)
   claim if before.stands_for(log, writers, combine)
       and after.has_removed(before, key, writers, combine) {
     after.stands_for(without(log, key), writers, combine)
@@ -207,7 +266,7 @@ proof fn removing_filters_the_log<T: Owned + Copy>(
     return
   }
 
-  // The settled values have no key, so the removal leaves them alone.
+  // The settled values are final, so the removal leaves them alone.
   settled = log[..log.size - before.entries().size]
   kept = without(before.entries(), key)
   prove identical(log, settled + before.entries())
@@ -225,6 +284,52 @@ proof fn removing_filters_the_log<T: Owned + Copy>(
       combine,
     )
   }
+}
+
+// Only final values are settled, so where there are none, a removal or a settling makes none.
+pub proof fn all_stay_removable<T: Owned + Copy>(
+  before: Place<T>,
+  after: Place<T>,
+  removed: WriterKey?,
+  writers: Writers,
+  combine: fn(T, T) -> T,
+) {
+  require before.is_all_removable(writers)
+  require identical(after, before) or match removed {
+    some(key) => after.has_removed(before, key, writers, combine)
+    none => after.is_settled_from(before, writers, combine)
+  }
+
+  claim after.is_all_removable(writers)
+
+  if identical(after, before) { return }
+  kept = edited(before.entries(), removed, none)
+  prove is_split(kept, before.settled(), after.settled(), after.entries(), writers, combine)
+  prove every entry in kept { entry.is_removable(writers) }
+  prove if kept.size > 0 { not kept[0].is_final(writers) }
+  prove kept.size == after.entries().size
+}
+
+// A close only makes its own writer's values final.
+pub proof fn others_stay_removable<T: Owned + Copy>(
+  before: Place<T>,
+  after: Place<T>,
+  closed: Writer,
+  earlier: Writers,
+  writers: Writers,
+) {
+  require before.is_all_removable(earlier) and not before.has_any_key_of(closed)
+  require writers.has_same_others(earlier, closed) and after.is_closed_from(before, writers)
+  require if before.history is some(known) { known.entries.size > 0 }
+  claim after.is_all_removable(writers)
+
+  prove every entry in before.entries() { entry.is_removable(writers) } by {
+    if entry.key is some(key) {
+      prove before.has(WriterKey { writer: key.writer, number: key.number })
+    }
+  }
+
+  prove if before.entries().size > 0 { not before.entries()[0].is_final(writers) }
 }
 
 proof fn runs_join<T: Owned + Copy>(

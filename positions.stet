@@ -31,7 +31,7 @@ pub fn Positions.pop_front(edit self) {
   if @room.should_shrink(@held.size + 1, @held.size) { @held.shrink_to_fit() }
 }
 
-pub spec fn is_ascending(positions: [Int]) -> Bool {
+spec fn is_ascending(positions: [Int]) -> Bool {
   every later in 0..positions.size {
     every earlier in 0..later { positions[earlier] < positions[later] }
   }

@@ -1,9 +1,10 @@
 // This file is only here for its proofs, and the package's users can't import it.
 import sorted
+import ./cells { Cell }
 import ./counts
-import ./overlap { Buffer, Refusal, Released, Weights, Writer, entry_at }
+import ./overlap { Buffer, Refusal, Released, Weights, Writer, entry_at, log_is_kept }
 import ./history { Entry }
-import ./places { Place }
+import ./places { edited }
 
 pub data Block { writer: Writer, at: Int, values: List<Int>, weights: Weights }
 
@@ -21,11 +22,19 @@ fn Combiner.apply(self, a: Int, b: Int) -> Int {
 fn offer(edit buffer: Buffer<Int>, block: Block, combiner: Combiner) -> Refusal? {
   claim every position: Int {
     is_step(
-      (old buffer).place(position),
-      buffer.place(position),
+      (old buffer).place(position).cell,
+      buffer.place(position).cell,
       block.adds(position, result),
       combiner,
     )
+  }
+
+  claim every position: Int {
+    every log: List<Entry<Int>> {
+      if stands_for(old buffer, position, log, combiner) {
+        stands_for(buffer, position, edited(log, none, block.adds(position, result)), combiner)
+      }
+    }
   }
 
   buffer.write(
@@ -46,22 +55,32 @@ spec fn Block.adds(self, position: Int, refusal: Refusal?) -> Entry<Int>? {
   if refusal is none { entry_at(position, @at, @values, @weights, none) } else { none }
 }
 
+spec fn stands_for(
+  buffer: Buffer<Int>,
+  position: Int,
+  log: [Entry<Int>],
+  combiner: Combiner,
+) -> Bool {
+  buffer.stands_for(position, log, (a, b) => combiner.apply(a, b))
+}
+
 spec fn is_step(
-  before: Place<Int>,
-  after: Place<Int>,
+  before: Cell<Int>,
+  after: Cell<Int>,
   added: Entry<Int>?,
   combiner: Combiner,
 ) -> Bool {
   match added {
-    some(entry) => after.has_added(before, entry, (a, b) => combiner.apply(a, b))
+    some(entry) =>
+      after.has_added(before, entry.value, entry.weight, (a, b) => combiner.apply(a, b))
     none => identical(after, before)
   }
 }
 
 proof fn a_step_has_one_outcome(
-  before: Place<Int>,
-  left: Place<Int>,
-  right: Place<Int>,
+  before: Cell<Int>,
+  left: Cell<Int>,
+  right: Cell<Int>,
   added: Entry<Int>?,
   combiner: Combiner,
 ) {
@@ -71,11 +90,11 @@ proof fn a_step_has_one_outcome(
 }
 
 proof fn steps_commute(
-  start: Place<Int>,
-  after_a: Place<Int>,
-  after_b: Place<Int>,
-  left: Place<Int>,
-  right: Place<Int>,
+  start: Cell<Int>,
+  after_a: Cell<Int>,
+  after_b: Cell<Int>,
+  left: Cell<Int>,
+  right: Cell<Int>,
   a: Entry<Int>?,
   b: Entry<Int>?,
   combiner: Combiner,
@@ -83,10 +102,8 @@ proof fn steps_commute(
   require is_step(start, after_a, a, combiner) and is_step(after_a, left, b, combiner)
   require is_step(start, after_b, b, combiner) and is_step(after_b, right, a, combiner)
   require (a?.weight else 0.0).is_finite() and (b?.weight else 0.0).is_finite()
-  claim left.cell.value == right.cell.value and left.cell.count == right.cell.count
-  claim if start.cell.weight.ignores_order() {
-    identical(left.cell.weight.rounded(), right.cell.weight.rounded())
-  }
+  claim left.value == right.value and left.count == right.count
+  claim if start.weight.ignores_order() { identical(left.weight.rounded(), right.weight.rounded()) }
 }
 
 spec fn have_same_writers(left: Buffer<Int>, right: Buffer<Int>) -> Bool {
@@ -106,19 +123,19 @@ pub fn order_is_ignored(
 
   var a_first = copy buffer, b_first = copy buffer
   a_early = offer(edit a_first, a, combiner)
-  spec after_a = a_first.place(position)
+  spec after_a = a_first.place(position).cell
   b_late = offer(edit a_first, b, combiner)
   b_early = offer(edit b_first, b, combiner)
-  spec after_b = b_first.place(position)
+  spec after_b = b_first.place(position).cell
   a_late = offer(edit b_first, a, combiner)
 
   prove a_early == a_late and b_early == b_late
   proof steps_commute(
-    buffer.place(position),
+    buffer.place(position).cell,
     after_a,
     after_b,
-    a_first.place(position),
-    b_first.place(position),
+    a_first.place(position).cell,
+    b_first.place(position).cell,
     a.adds(position, a_early),
     b.adds(position, b_early),
     combiner,
@@ -136,9 +153,59 @@ pub fn order_is_ignored(
   )
 }
 
-// Whether nothing but their writers could tell the two buffers apart, now or after more calls.
+// Whether the two buffers would give the same outputs now.
 spec fn have_same_stream(left: Buffer<Int>, right: Buffer<Int>) -> Bool {
   left.has_same_extent(right) and left.has_same_cells(right)
+}
+
+// Any position, and any list of values that it might stand for.
+pub data Probe { position: Int, log: List<Entry<Int>> }
+
+// Whether both buffers stand for what `start` did, and then the block. Later removals go by that
+// list, so they can't tell the two apart, though one may have settled more of it than the other.
+spec fn Probe.finds_same(
+  self,
+  start: Buffer<Int>,
+  left: Buffer<Int>,
+  right: Buffer<Int>,
+  block: Block,
+  refusal: Refusal?,
+  combiner: Combiner,
+) -> Bool {
+  later = edited(@log, none, block.adds(@position, refusal))
+  if stands_for(start, @position, @log, combiner) {
+    stands_for(left, @position, later, combiner) and stands_for(right, @position, later, combiner)
+  }
+}
+
+// The other call keeps the list, whether it comes after the block or before it.
+proof fn either_order_keeps_the_log(
+  probe: Probe,
+  start: Buffer<Int>,
+  written: Buffer<Int>,
+  left: Buffer<Int>,
+  called: Buffer<Int>,
+  added: Entry<Int>?,
+  combiner: Combiner,
+) {
+  require left.is_unwritten_since(written, probe.position)
+    and called.is_unwritten_since(start, probe.position)
+  claim if stands_for(start, probe.position, probe.log, combiner) {
+    stands_for(called, probe.position, probe.log, combiner)
+  }
+
+  claim if stands_for(written, probe.position, edited(probe.log, none, added), combiner) {
+    stands_for(left, probe.position, edited(probe.log, none, added), combiner)
+  }
+
+  log_is_kept(start, called, probe.position, probe.log, (a, b) => combiner.apply(a, b))
+  log_is_kept(
+    written,
+    left,
+    probe.position,
+    edited(probe.log, none, added),
+    (a, b) => combiner.apply(a, b),
+  )
 }
 
 fn try_open(edit buffer: Buffer<Int>, from: Int) -> Writer? {
@@ -157,23 +224,46 @@ pub fn write_commutes_with_open(
   block: Block,
   combiner: Combiner,
   from: Int,
+  probe: Probe,
 ) -> ProofOnly<Bool> {
   claim result
 
   var left = copy buffer, right = copy buffer
   early = offer(edit left, block, combiner)
+  spec written = left
   left_writer = try_open(edit left, from)
   right_writer = try_open(edit right, from)
+  spec called = right
   late = offer(edit right, block, combiner)
   prove if right_writer != block.writer { early == late }
   prove every at: Int {
-    if early is none and late is none { identical(left.place(at), right.place(at)) }
+    if early is none and late is none { identical(left.place(at).cell, right.place(at).cell) }
+  } by {
+    if early is none and late is none {
+      a_step_has_one_outcome(
+        buffer.place(at).cell,
+        left.place(at).cell,
+        right.place(at).cell,
+        block.adds(at, none),
+        combiner,
+      )
+    }
   }
 
+  proof either_order_keeps_the_log(
+    probe,
+    buffer,
+    written,
+    left,
+    called,
+    block.adds(probe.position, early),
+    combiner,
+  )
   proof_only(
     if right_writer != block.writer {
       early == late
         and have_same_stream(left, right)
+        and probe.finds_same(buffer, left, right, block, early, combiner)
         and (left_writer is none) == (right_writer is none)
         and (if (left_writer, right_writer) is (some(a), some(b)) {
           left.promise_of(a) == right.promise_of(b)
@@ -194,32 +284,45 @@ pub fn write_commutes_with_promise(
   combiner: Combiner,
   other: Writer,
   position: Int,
+  probe: Probe,
 ) -> ProofOnly<Bool> {
   require other != block.writer
   claim result
 
   var left = copy buffer, right = copy buffer
   block_early = offer(edit left, block, combiner)
+  spec written = left
   promise_late = try_promise(edit left, other, position)
   promise_early = try_promise(edit right, other, position)
+  spec called = right
   block_late = offer(edit right, block, combiner)
   prove block_early == block_late
   prove every at: Int {
-    if block_early is none { identical(left.place(at), right.place(at)) }
+    if block_early is none { identical(left.place(at).cell, right.place(at).cell) }
   } by {
     a_step_has_one_outcome(
-      buffer.place(at),
-      left.place(at),
-      right.place(at),
+      buffer.place(at).cell,
+      left.place(at).cell,
+      right.place(at).cell,
       block.adds(at, none),
       combiner,
     )
   }
 
+  proof either_order_keeps_the_log(
+    probe,
+    buffer,
+    written,
+    left,
+    called,
+    block.adds(probe.position, block_early),
+    combiner,
+  )
   proof_only(
     block_early == block_late
       and promise_early == promise_late
       and have_same_stream(left, right)
+      and probe.finds_same(buffer, left, right, block, block_early, combiner)
       and have_same_writers(left, right),
   )
 }
@@ -230,23 +333,26 @@ pub fn write_commutes_with_close(
   block: Block,
   combiner: Combiner,
   other: Writer,
+  probe: Probe,
 ) -> ProofOnly<Bool> {
   require other != block.writer
   claim result
 
   var left = copy buffer, right = copy buffer
   early = offer(edit left, block, combiner)
+  spec written = left
   left.close(other)
   right.close(other)
+  spec called = right
   late = offer(edit right, block, combiner)
   prove early == late
   prove every at: Int {
-    if early is none { identical(left.place(at), right.place(at)) }
+    if early is none { identical(left.place(at).cell, right.place(at).cell) }
   } by {
     a_step_has_one_outcome(
-      buffer.place(at),
-      left.place(at),
-      right.place(at),
+      buffer.place(at).cell,
+      left.place(at).cell,
+      right.place(at).cell,
       block.adds(at, none),
       combiner,
     )
@@ -254,7 +360,21 @@ pub fn write_commutes_with_close(
 
   prove left.has_same_extent(right)
 
-  proof_only(early == late and have_same_stream(left, right) and have_same_writers(left, right))
+  proof either_order_keeps_the_log(
+    probe,
+    buffer,
+    written,
+    left,
+    called,
+    block.adds(probe.position, early),
+    combiner,
+  )
+  proof_only(
+    early == late
+      and have_same_stream(left, right)
+      and have_same_writers(left, right)
+      and probe.finds_same(buffer, left, right, block, early, combiner)
+  )
 }
 
 // Either kind of release.
@@ -274,26 +394,29 @@ pub fn write_commutes_with_release(
   block: Block,
   combiner: Combiner,
   release: Release,
+  probe: Probe,
 ) -> ProofOnly<Bool> {
   claim result
 
   var left = copy buffer, right = copy buffer
   early = offer(edit left, block, combiner)
+  spec written = left
   released_late = release.apply(edit left)
   released_early = release.apply(edit right)
+  spec called = right
   late = offer(edit right, block, combiner)
   prove left.position == right.position
   prove released_early.has_same_outputs(released_late)
   prove early == late or early is some(:over_capacity(_))
   prove every at: Int {
     if early is none and late is none and at >= left.position {
-      identical(left.place(at), right.place(at))
+      identical(left.place(at).cell, right.place(at).cell)
     }
   } by {
     a_step_has_one_outcome(
-      buffer.place(at),
-      left.place(at),
-      right.place(at),
+      buffer.place(at).cell,
+      left.place(at).cell,
+      right.place(at).cell,
       block.adds(at, none),
       combiner,
     )
@@ -301,11 +424,28 @@ pub fn write_commutes_with_release(
 
   prove if (early is none) == (late is none) { have_same_stream(left, right) }
 
+  proof if probe.position >= left.position {
+    either_order_keeps_the_log(
+      probe,
+      buffer,
+      written,
+      left,
+      called,
+      block.adds(probe.position, early),
+      combiner,
+    )
+  }
+
   proof_only(
     released_early.has_same_outputs(released_late)
       and (early == late or early is some(:over_capacity(_)))
       and have_same_writers(left, right)
-      and if (early is none) == (late is none) { have_same_stream(left, right) },
+      and if (early is none) == (late is none) {
+        have_same_stream(left, right)
+          and if probe.position >= left.position {
+            probe.finds_same(buffer, left, right, block, early, combiner)
+          }
+      },
   )
 }
 
@@ -370,6 +510,38 @@ pub fn a_new_position_stands_for_nothing(
 
   buffer = Buffer<Int>.new(capacity, start)
   proof_only(buffer.stands_for(position, [], (a, b) => combiner.apply(a, b)))
+}
+
+// Opening, promising, closing and releasing don't change that list.
+pub fn other_calls_keep_the_log(
+  buffer: Buffer<Int>,
+  writer: Writer,
+  position: Int,
+  release: Release,
+  probe: Probe,
+  combiner: Combiner,
+) -> ProofOnly<Bool> {
+  claim result
+
+  var opened = copy buffer, promised = copy buffer, closed = copy buffer, released = copy buffer
+  _ = try_open(edit opened, position)
+  _ = try_promise(edit promised, writer, position)
+  closed.close(writer)
+  _ = release.apply(edit released)
+  proof log_is_kept(buffer, opened, probe.position, probe.log, (a, b) => combiner.apply(a, b))
+  proof log_is_kept(buffer, promised, probe.position, probe.log, (a, b) => combiner.apply(a, b))
+  proof log_is_kept(buffer, closed, probe.position, probe.log, (a, b) => combiner.apply(a, b))
+  proof log_is_kept(buffer, released, probe.position, probe.log, (a, b) => combiner.apply(a, b))
+  proof_only(
+    if stands_for(buffer, probe.position, probe.log, combiner) {
+      stands_for(opened, probe.position, probe.log, combiner)
+        and stands_for(promised, probe.position, probe.log, combiner)
+        and stands_for(closed, probe.position, probe.log, combiner)
+        and if probe.position >= released.position {
+          stands_for(released, probe.position, probe.log, combiner)
+        }
+    }
+  )
 }
 
 pub type Call =
