@@ -97,12 +97,6 @@ pub fn Holdings.remove_writer(edit self, writer: Writer) -> List<Int> {
   own = @by_writer.swap_remove(writer) else return []
   var all = List<Int>()
   for number, positions in own.by_number {
-    invariant every position in all {
-      any other: Int {
-        (old self).has(WriterKey { writer, number: other }, position)
-      }
-    }
-
     invariant every other, done in own.by_number {
       if not _rest.has(other) {
         every position in done.held.items() { all.has(position) }

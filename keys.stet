@@ -99,6 +99,7 @@ pub fn Keys.remove_last(
 }
 
 // Forgets the keys of a writer that has closed, and returns the furthest position that they held.
+// `earlier` is what the writers were just before.
 pub fn Keys.close(
   edit self,
   writer: Writer,

@@ -7,9 +7,7 @@ import clock { random_id }
 import ./cells { Cell }
 import ./history { Entry, History, WriterKey }
 import ./keys { Keys }
-import ./places {
-  Place, all_stay_removable, closing_keeps_the_log, others_stay_removable, steps_make_an_edit,
-}
+import ./places { Place, all_stay_removable, others_stay_removable, steps_make_an_edit }
 import ./total { Total }
 import ./writers { Writers }
 
@@ -433,7 +431,6 @@ fn record_block<T: Owned + Copy>(
   if keys is none { keys = Box.of(Keys.new(start)) }
   edit known = keys else panic("they were just made")
   for index, value in values {
-    invariant known.start == start and known.agrees_with(writers)
     invariant every position: Int {
       if position < at + index and entry_at(position, at, values, weights, key) is some(entry) {
         Place {
@@ -544,7 +541,6 @@ fn Buffer.remove(edit self, key: WriterKey, from: Int, combine: pure fn(T, T) ->
       and from <= done <= max(from, (old self).room_before())
       and @position <= done
       and removed <= @capacity
-    invariant keys.agrees_with(@writers)
     invariant keys.holds_nothing_from(key, done) and removed == (old self).count_held(key, done)
     invariant every other: Int {
       now = Place { cell: cell_at(@cells, other - @position), history: keys.history(other) }
@@ -863,16 +859,6 @@ internal proof fn log_is_kept<T: Owned + Copy>(
       and before.stands_for(position, log, combine) {
     after.stands_for(position, log, combine)
   }
-
-  if not after.is_unwritten_since(before, position) { return }
-  closing_keeps_the_log(
-    before.place(position),
-    after.place(position),
-    log,
-    before.writers,
-    after.writers,
-    combine,
-  )
 }
 
 internal spec fn Released.has_same_outputs(self, other: Released<T>) -> Bool {

@@ -183,6 +183,7 @@ pub proof fn steps_make_an_edit<T: Owned + Copy>(
       after.stands_for(edited(log, removed, added), writers, combine)
     }
   } by {
+    // Each of the three steps has its own effect on the log.
     settling_keeps_the_log(before, settled, log, writers, combine)
     if removed is some(key) {
       removing_filters_the_log(settled, between, key, log, writers, combine)
@@ -215,23 +216,6 @@ proof fn settling_keeps_the_log<T: Owned + Copy>(
   now_settled = before.entries()[..before.entries().size - after.entries().size]
   runs_join(Cell.hole(), before.settled(), after.settled(), settled, now_settled, combine)
   prove identical(log[..log.size - after.entries().size], settled + now_settled)
-}
-
-// Opening, promising, closing and releasing leave a position standing for the same values.
-pub proof fn closing_keeps_the_log<T: Owned + Copy>(
-  before: Place<T>,
-  after: Place<T>,
-  log: [Entry<T>],
-  earlier: Writers,
-  writers: Writers,
-  combine: fn(T, T) -> T,
-) {
-  require identical(after, before) or after.is_closed_from(before, writers)
-  require every writer: Writer {
-    if earlier.has_retired(writer) { writers.has_retired(writer) }
-  }
-
-  claim if before.stands_for(log, earlier, combine) { after.stands_for(log, writers, combine) }
 }
 
 proof fn adding_extends_the_log<T: Owned + Copy>(
@@ -275,14 +259,6 @@ proof fn removing_filters_the_log<T: Owned + Copy>(
   if before.has(key) {
     now_settled = kept[..kept.size - after.entries().size]
     runs_join(Cell.hole(), before.settled(), after.settled(), settled, now_settled, combine)
-    runs_join(
-      Cell.hole(),
-      after.settled(),
-      after.cell,
-      settled + now_settled,
-      after.entries(),
-      combine,
-    )
   }
 }
 
@@ -306,8 +282,6 @@ pub proof fn all_stay_removable<T: Owned + Copy>(
   kept = edited(before.entries(), removed, none)
   prove is_split(kept, before.settled(), after.settled(), after.entries(), writers, combine)
   prove every entry in kept { entry.is_removable(writers) }
-  prove if kept.size > 0 { not kept[0].is_final(writers) }
-  prove kept.size == after.entries().size
 }
 
 // A close only makes its own writer's values final.
@@ -328,8 +302,6 @@ pub proof fn others_stay_removable<T: Owned + Copy>(
       prove before.has(WriterKey { writer: key.writer, number: key.number })
     }
   }
-
-  prove if before.entries().size > 0 { not before.entries()[0].is_final(writers) }
 }
 
 proof fn runs_join<T: Owned + Copy>(

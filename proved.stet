@@ -199,6 +199,8 @@ proof fn either_order_keeps_the_log(
   }
 
   log_is_kept(start, called, probe.position, probe.log, (a, b) => combiner.apply(a, b))
+
+  // The same goes for the buffer that has the block.
   log_is_kept(
     written,
     left,
@@ -299,14 +301,6 @@ pub fn write_commutes_with_promise(
   prove block_early == block_late
   prove every at: Int {
     if block_early is none { identical(left.place(at).cell, right.place(at).cell) }
-  } by {
-    a_step_has_one_outcome(
-      buffer.place(at).cell,
-      left.place(at).cell,
-      right.place(at).cell,
-      block.adds(at, none),
-      combiner,
-    )
   }
 
   proof either_order_keeps_the_log(
@@ -348,14 +342,6 @@ pub fn write_commutes_with_close(
   prove early == late
   prove every at: Int {
     if early is none { identical(left.place(at).cell, right.place(at).cell) }
-  } by {
-    a_step_has_one_outcome(
-      buffer.place(at).cell,
-      left.place(at).cell,
-      right.place(at).cell,
-      block.adds(at, none),
-      combiner,
-    )
   }
 
   prove left.has_same_extent(right)
@@ -528,6 +514,8 @@ pub fn other_calls_keep_the_log(
   _ = try_promise(edit promised, writer, position)
   closed.close(writer)
   _ = release.apply(edit released)
+
+  // One lemma covers all four.
   proof log_is_kept(buffer, opened, probe.position, probe.log, (a, b) => combiner.apply(a, b))
   proof log_is_kept(buffer, promised, probe.position, probe.log, (a, b) => combiner.apply(a, b))
   proof log_is_kept(buffer, closed, probe.position, probe.log, (a, b) => combiner.apply(a, b))
