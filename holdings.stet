@@ -5,7 +5,7 @@ import ./positions { Positions }
 import ./room { Room }
 import ./writers { Writer }
 
-// A writer is here from its first keyed value until it closes, and a key while it holds something.
+// A key is only here while it holds something, and a writer while it has such a key.
 pub type Holdings { by_writer: Map<Writer, OwnKeys> }
 
 type OwnKeys { by_number: Map<Int, Positions> = Map(), room: Room = Room.new() }
@@ -40,7 +40,7 @@ pub fn Holdings.push_back(edit self, key: WriterKey, position: Int) {
 
 // Removes and returns the key's last position, if that's at `from` or after.
 pub fn Holdings.pop_back(edit self, key: WriterKey, from: Int) -> Int? {
-  claim every writer: Writer { @knows(writer) == (old self).knows(writer) }
+  claim @knows_no_more_than(old self)
   claim match result {
     some(last) => last >= from
       and (old self).has(key, last)
@@ -53,23 +53,23 @@ pub fn Holdings.pop_back(edit self, key: WriterKey, from: Int) -> Int? {
   edit positions = try own.by_number.get(key.number)
   last = positions.held[positions.held.size - 1]
   if last < from { return none }
-  if positions.held.size == 1 { own.remove(key.number) } else { positions.pop_back() }
+  if positions.held.size == 1 { @remove(key) } else { positions.pop_back() }
   last
 }
 
-// Removes the key's first position, unless its writer has gone.
+// Removes the key's first position, unless its writer has been removed.
 pub fn Holdings.pop_front(edit self, key: WriterKey, first: ProofOnly<Int>) {
   proved require if @knows(key.writer) { @has(key, first) }
   proved require every position: Int {
     if @has(key, position) { position >= first }
   }
 
-  claim every writer: Writer { @knows(writer) == (old self).knows(writer) }
+  claim @knows_no_more_than(old self)
   claim not @has(key, first) and @has_same_others(old self, key, first)
 
   edit own = @by_writer.get(key.writer) else return
   edit positions = own.by_number[key.number]
-  if positions.held.size == 1 { own.remove(key.number) } else { positions.pop_front() }
+  if positions.held.size == 1 { @remove(key) } else { positions.pop_front() }
 }
 
 // Forgets the writer, and returns the positions that its keys held, in no order.
@@ -118,10 +118,17 @@ pub fn Holdings.remove_writer(edit self, writer: Writer) -> List<Int> {
   all
 }
 
-fn OwnKeys.remove(edit self, number: Int) {
-  before = @by_number.size
-  @by_number.swap_remove(number)
-  if @room.should_shrink(before, @by_number.size) { @by_number.shrink_to_fit() }
+inline fn Holdings.remove(edit self, key: WriterKey) {
+  proved require @knows(key.writer)
+
+  edit own = @by_writer[key.writer]
+  before = own.by_number.size
+  own.by_number.swap_remove(key.number)
+  if own.by_number.is_empty() {
+    @by_writer.swap_remove(key.writer)
+  } else if own.room.should_shrink(before, own.by_number.size) {
+    own.by_number.shrink_to_fit()
+  }
 }
 
 // The claims are written in terms of these definitions, which are never compiled.
@@ -132,6 +139,12 @@ pub spec fn Holdings.has(self, key: WriterKey, position: Int) -> Bool {
   @by_writer.get(key.writer) is some(own)
     and own.by_number.get(key.number) is some(positions)
     and positions.held.items().has(position)
+}
+
+pub spec fn Holdings.knows_no_more_than(self, before: Holdings) -> Bool {
+  every writer: Writer {
+    if @knows(writer) { before.knows(writer) }
+  }
 }
 
 spec fn Holdings.ends_before(self, key: WriterKey, end: Int) -> Bool {

@@ -5,7 +5,7 @@ fn two_writers() -> (Writer, Writer) {
   (writers.open(0, tag: 7), writers.open(0, tag: 7))
 }
 
-test "nothing is kept of a key whose positions were all removed or released" {
+test "nothing is kept of a key or its writer once its positions are all removed or released" {
   (writer, _) = two_writers()
   key = WriterKey { writer, number: 1 }
   var holdings = Holdings.new()
@@ -18,7 +18,7 @@ test "nothing is kept of a key whose positions were all removed or released" {
     }
   }
 
-  expect holdings.by_writer[writer].by_number.is_empty()
+  expect holdings.by_writer.is_empty()
 }
 
 test "removing a writer gives what all its keys held, and leaves another's alone" {

@@ -90,7 +90,7 @@ pub fn Keys.remove_last(
   if history.entries.is_empty() { @histories.swap_remove(position) }
   prove @has_same_others(old self, position)
   prove every other: WriterKey {
-    if @knows(other.writer) {
+    if (old self).knows(other.writer) {
       @holds(other, position) == (other != key and (old self).holds(other, position))
     }
   }
@@ -183,7 +183,7 @@ pub fn Keys.settle(edit self, writers: ProofOnly<Writers>, combine: pure fn(T, T
 // Forgets the positions that are being released.
 pub fn Keys.forget_before(edit self, end: Int) {
   require end >= @start
-  claim @knows_same_writers(old self)
+  claim @knows_only_needed_of(old self)
   claim @start == end and every position in end..=Int.max_value() {
     identical(@history(position), (old self).history(position))
   }
@@ -199,14 +199,14 @@ pub fn Keys.forget_before(edit self, end: Int) {
 
 fn Keys.forget_first(edit self) {
   require @start < Int.max_value()
-  claim @knows_same_writers(old self)
+  claim @knows_only_needed_of(old self)
   claim @start == old @start + 1 and @has_same_others(old self, old @start)
 
   position = @start
   @start += 1
   history = @histories.swap_remove(position) else return
   for index, entry in history.entries {
-    invariant every writer: Writer { @holdings.knows(writer) == (old self).knows(writer) }
+    invariant @holdings.knows_no_more_than(old @holdings)
     invariant every key: WriterKey {
       is_done = history.entries[..index].count(done => done.key == key) > 0
       every at: Int {
@@ -242,8 +242,13 @@ pub spec fn Keys.has_same_others(self, before: Keys<T>, position: Int) -> Bool {
 
 pub spec fn Keys.knows(self, writer: Writer) -> Bool { @holdings.knows(writer) }
 
-spec fn Keys.knows_same_writers(self, before: Keys<T>) -> Bool {
-  every writer: Writer { @knows(writer) == before.knows(writer) }
+// Whether it knows no new writer, and has only forgotten those whose keys hold nothing.
+spec fn Keys.knows_only_needed_of(self, before: Keys<T>) -> Bool {
+  @holdings.knows_no_more_than(before.holdings) and every key: WriterKey {
+    every position: Int {
+      if @holds(key, position) and before.knows(key.writer) { @knows(key.writer) }
+    }
+  }
 }
 
 // Whether it has taken note of every writer that has closed, and of no other.

@@ -208,6 +208,16 @@ fn crowd(size: Size, is_oldest_first: Bool) {
   check_ones(edit buffer, outputs: 1, count: 2 * size)
 }
 
+// Many writers stay open, and each withdraws a key, which it may have written under.
+fn idle_writers(count: Size, is_written: Bool) {
+  var buffer = Buffer<Int>.new(1)
+  for _ in 0..count {
+    writer = buffer.open(0)
+    if is_written { buffer.write(writer, 0, [1], add, key: 1) }
+    check(buffer.withdraw(writer, 1, add) == Int(is_written))
+  }
+}
+
 // Checks that a release gives this many outputs, and that each is the sum of `count` ones.
 fn check_ones(edit buffer: Buffer<Int>, outputs: Int, count: Int) {
   released = buffer.release().list()
@@ -240,6 +250,8 @@ fn main() {
     "revised-over-closed" => revised_over_a_closed_key(size)
     "oldest-first" => crowd(size, is_oldest_first: true)
     "newest-first" => crowd(size, is_oldest_first: false)
+    "idle" => idle_writers(size, is_written: false)
+    "idle-after-a-key" => idle_writers(size, is_written: true)
     "among" => Console.print("{among_keys(size, rounds: 1_000_000).float_seconds()}")
     else => panic("there's no such job")
   }

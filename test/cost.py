@@ -46,6 +46,9 @@ with tempfile.TemporaryDirectory() as folder:
         peak = peak_kb(job, size)
         assert peak < most_mb * 1000, f"{job} took {peak} KB"
 
+    unkeyed, keyed = peak_kb("idle", 200_000), peak_kb("idle-after-a-key", 200_000)
+    assert keyed < unkeyed + 2048, f"idle writers took {unkeyed} KB, and {keyed} KB after a key"
+
     for job, size in [
         ("canceled", 10_000),
         ("revised-over-closed", 20_000),
