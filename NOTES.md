@@ -11,6 +11,8 @@
 8. A writer can change only its own keyed values, and none before its promise.
 9. A refused revision or withdrawal changes nothing.
 10. The package asks its users for one grant, `may use Random.bytes`, and no other.
+11. Memory for keys is in proportion to the most that was needed at one time: the values that open writers hold under keys, and those that arrived after them at their positions. The buffer may keep the room of its busiest moment, but no key, position or writer may keep its own.
+12. Closing a writer never takes time in proportion to a run of holes.
 
 ## Other rules
 - Weights don't scale values.
@@ -34,3 +36,5 @@
 - A withdrawal is refused for a closed writer, and else for a position before the writer's promise, whether or not the key holds anything there.
 - An empty block under a key is a withdrawal from its position. It's refused as one, or after that for its weights.
 - Keys cost a program that uses none no more than a tenth in time or memory. A revision doesn't get slower with the number of keys elsewhere in the buffer. Memory stays bounded in an endless stream of fresh keys, and when one key is revised endlessly.
+- Once a writer has closed, its keyed values don't cause later values to be kept, or make revisions ever slower. Closing may take time for the positions where its keys still hold values.
+- Writing again where a value was removed doesn't pay for the gap before it again. A release may pay once for the holes that a removed block left.

@@ -145,11 +145,15 @@ A refused call fails with a `Refusal`, and changes nothing. After `:over_capacit
 - **A release is final,** even if you leave its loop early. Pass a `limit` to take less.
 
 ## Cost
-A write takes time in proportion to its block, and to any gap that it leaves after the furthest block so far. The combiner returns a new value, so one that joins lists or texts copies all that a position has each time. Opening, promising and closing take time logarithmic in the number of writers.
+A write takes time in proportion to its block, and to any gap that it leaves after the furthest block so far. The combiner returns a new value, so one that joins lists or texts copies all that a position has each time. Opening, promising and closing take time logarithmic in the number of writers. Closing also takes time for each position where that writer's keys still hold a value, but never for a run of holes.
 
-Memory depends on how far ahead blocks have been written, and not on the capacity. For numbers it's 50 to 100 bytes a position, since it grows by doubling, and it isn't given back. A release takes another 50 for each position that it holds, so pass a `limit` to keep that small. Holes past the furthest block cost it no time or memory until you loop over them, however many there are. A block that was withdrawn or revised still counts for that, since the room that it took has to be cleared. A position whose weights span more than some 100 bits takes 550 bytes more.
+Memory depends on how far ahead blocks have been written, and not on the capacity. For numbers it's 50 to 100 bytes a position, since it grows by doubling, and it isn't given back. A release takes another 50 for each position that it holds, so pass a `limit` to keep that small. Holes past the furthest block cost it no time or memory until you loop over them, however many there are. A block that was withdrawn or revised still counts for that: its room stays, so writing there again doesn't pay for the gap again, and a release pays once for the holes that it left. A position whose weights span more than some 100 bits takes 550 bytes more.
 
-Keys cost a program that uses none less than a tenth, in time or memory. A keyed number takes some 150 ns to write or revise, and up to 160 bytes more, and each key about 130 bytes. Removing a value combines its position again, in time proportional to the values from the first keyed one on, whatever the rest of the buffer holds. For that, a position keeps every value that arrives after a keyed one, with a key or without, until the keyed one is removed or the position is released. Nothing is kept of a key whose values have all gone, so memory is bounded in an endless stream of keys or of revisions.
+Keys cost a program that uses none less than a tenth, in time or memory. A keyed number takes some 150 ns to write or revise, and about 180 bytes more. Each key takes about 130 bytes, and its writer 170, while it holds something. Removing a value combines its position again, in time proportional to the values from the first one under an open writer's key on, whatever the rest of the buffer holds.
+
+For that, a position needs the values that open writers hold under keys, and every value that arrives after one of them, with a key or without. **Memory for keys is in proportion to the most that was needed at one time.** A position or a key gives back its room as its values go, without waiting for a release, and only the buffer as a whole keeps the room of its busiest moment. So memory is bounded in an endless stream of keys or of revisions.
+
+Once a writer has closed, its keys make no later value costly. The close drops the values that were only kept for them, which takes some 80 ns for each position, and a little for each value. But where another open writer's key comes after them, they have to be combined first, and `close` has no combiner. So a later write or removal does that once, in time proportional to those values. If they're at least half of what their position keeps, it's the very next write, wherever its block is.
 
 bench/main.stet overlaps an hour of 48 kHz sound, four windows deep, in 5 to 6 seconds and under 15 MB. That's about 8 ns a value. Build it with `stet build bench/main.stet -o tmp/bench`.
 
@@ -174,11 +178,14 @@ These rules are proved for Int values, combined by a sum or the maximum. Other v
 - A revision or a withdrawal removes exactly what that writer's key holds from the given position on. It changes no other writer's values, no value without a key, and nothing before the writer's promise. A withdrawal returns how many values went.
 - A position's value, weight and count are what they'd be if the removed values had never been written, as long as every call passes the same combiner. That the values are combined in order of arrival is only tested.
 
+**What's kept for keys**
+- A position only keeps values apart while an open writer's key holds a value there. After an accepted write, no position keeps more than twice as many as it needs. Both count values, and the bytes that they take are only tested.
+
 **Order of calls,** with a wrapping sum (`a +% b`) or the maximum as the combiner
 - Two blocks with no key, written one after the other, give the same values, counts, refusals and stream length in either order. They give the same weights too, if adding weights ignores order, which is only tested.
-- It makes no difference whether a block with no key comes just before or just after another writer opens, promises or closes.
+- It makes no difference to an answer or an output whether a block with no key comes just before or just after another writer opens, promises or closes.
 - A release gives the same outputs just before a write, a revision or a withdrawal as just after it.
-- Releasing first only changes whether or why a block with no key is refused if it was over the capacity. If the block is accepted both ways, or refused both ways, the same is left in the buffer.
+- Releasing first only changes whether or why a block with no key is refused if it was over the capacity. If the block is accepted both ways, or refused both ways, the same values are left in the buffer.
 
 **Panics,** with those same two combiners
 - Making a buffer, opening, writing, revising, withdrawing, promising, closing, releasing, peeking and taking the next output never panic, unless memory runs out, or a count of writers or of one position's blocks reaches 2^48.
@@ -193,5 +200,5 @@ Your own code can still panic in a call. A `capacity` or a `limit` has to be fro
 - That holes past the furthest block cost a release nothing.
 - That the order of revisions and withdrawals matters only under one writer's one key.
 - Other value types and combiners, and that values are combined in order of arrival, as `combine(earlier, new)`. A buffer of texts, with a combiner that shows the order, is compared with a plain model over random calls.
-- That keys take bounded memory, and that a revision isn't slowed by keys elsewhere (test/cost.py). What keys cost a program that uses none was measured by hand.
+- That memory for keys follows what's needed, that a revision isn't slowed by keys elsewhere or by a closed writer's, and that neither a close nor a second write pays for a gap. test/cost.py measures long jobs, and test/scenes.py drawn ones. What keys cost a program that uses none was measured by hand.
 - That the examples above print what they say, with no grant but `Random.bytes` (test/readme.py).
