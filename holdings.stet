@@ -17,16 +17,6 @@ pub fn Holdings.new() -> Holdings {
   Holdings { by_writer: Map() }
 }
 
-pub fn Holdings.last(self, key: WriterKey) -> Int? {
-  claim if result is some(last) { @has(key, last) }
-  claim every position: Int {
-    if @has(key, position) { result is some(last) and position <= last }
-  }
-
-  own = try @by_writer.get(key.writer)
-  (try own.by_number.get(key.number)).held.last()
-}
-
 pub fn Holdings.push_back(edit self, key: WriterKey, position: Int) {
   proved require @ends_before(key, position)
   claim @has(key, position) and @has_same_others(old self, key, position)

@@ -31,5 +31,5 @@ test "removing a writer gives what all its keys held, and leaves another's alone
   holdings.push_back(WriterKey { writer: other, number: 1 }, 20)
   expect holdings.remove_writer(writer).sorted() == [3, 5, 9]
   expect holdings.by_writer.keys() == [other]
-  expect holdings.last(WriterKey { writer: other, number: 1 }) == 20
+  expect holdings.remove_writer(other) == [20]
 }

@@ -16,6 +16,12 @@ fn record_one(edit keys: Keys<Int>, position: Int, key: WriterKey?) {
   )
 }
 
+// The positions that are listed for all those keys, which have the same writer.
+fn held(keys: Keys<Int>) -> List<Int> {
+  var holdings = copy keys.holdings
+  holdings.remove_writer(key(0).writer).sorted()
+}
+
 test "a key's values are removed from the furthest back, as far as they're asked for" {
   var keys = Keys<Int>.new(start: -3)
   for position in [-3, 0, 1000] { record_one(edit keys, position, key(1)) }
@@ -26,7 +32,7 @@ test "a key's values are removed from the furthest back, as far as they're asked
   expect keys.remove_last(key(1), 0, Writers.new(), add) is some((0, Cell { value: some(2), .. }))
   expect keys.remove_last(key(1), 0, Writers.new(), add) is none
   expect keys.remove_last(key(3), 0, Writers.new(), add) is none
-  expect keys.holdings.last(key(1)) == -3
+  expect held(keys) == [-3, 0] and keys.histories[0].entries[0].key == key(2)
 }
 
 test "a value with no key is only kept where there's a keyed one" {
@@ -43,7 +49,7 @@ test "nothing is kept of a key whose values were all removed or released" {
   }
 
   keys.forget_before(1)
-  expect keys.histories.keys() == [1] and [0, 1].all(n => keys.holdings.last(key(n)) == 1)
+  expect keys.histories.keys() == [1] and held(keys) == [1, 1]
   if each(true, false) {
     keys.forget_before(Int.max_value())
   } else {
@@ -52,7 +58,7 @@ test "nothing is kept of a key whose values were all removed or released" {
     }
   }
 
-  expect keys.histories.is_empty() and [0, 1].all(n => keys.holdings.last(key(n)) is none)
+  expect keys.histories.is_empty() and held(keys).is_empty()
 }
 
 test "a close forgets a position where nothing can be removed, and leaves the others to be settled" {
