@@ -431,6 +431,7 @@ fn record_block<T: Owned + Copy>(
   if keys is none { keys = Box.of(Keys.new(start)) }
   edit known = keys else panic("they were just made")
   for index, value in values {
+    // The positions so far have taken note of their entries, and the others are as they were.
     invariant every position: Int {
       if position < at + index and entry_at(position, at, values, weights, key) is some(entry) {
         Place {

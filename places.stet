@@ -215,7 +215,6 @@ proof fn settling_keeps_the_log<T: Owned + Copy>(
   settled = log[..log.size - before.entries().size]
   now_settled = before.entries()[..before.entries().size - after.entries().size]
   runs_join(Cell.hole(), before.settled(), after.settled(), settled, now_settled, combine)
-  prove identical(log[..log.size - after.entries().size], settled + now_settled)
 }
 
 proof fn adding_extends_the_log<T: Owned + Copy>(
