@@ -1,6 +1,5 @@
+import ./tests/helpers { nest }
 import ./writers { Writers }
-
-fn join(a: Text, b: Text) -> Text { "({a} {b})" }
 
 fn key(number: Int) -> WriterKey {
   var writers = Writers.new()
@@ -13,18 +12,18 @@ test "what remains is combined in order of arrival" {
   history.add(Entry { key: key(2), value: "b", weight: 1e300 })
   history.add(Entry { key: none, value: "c", weight: 0.2 })
   history.add(Entry { key: none, value: "d", weight: 0.3 })
-  expect history.combined(join).value == "(((a b) c) d)"
+  expect history.combined(nest).value == "(((ab)c)d)"
 
-  history.remove(key(2), Writers.new(), join)
-  cell = history.combined(join)
-  expect cell.value == "((a c) d)" and cell.weight.rounded() == 0.6 and cell.count == 3
+  history.remove(key(2), Writers.new(), nest)
+  cell = history.combined(nest)
+  expect cell.value == "((ac)d)" and cell.weight.rounded() == 0.6 and cell.count == 3
 }
 
 test "removing the only value leaves a hole" {
   var history = History<Text>.new(Cell.hole())
   history.add(Entry { key: key(1), value: "a", weight: 2.0 })
-  history.remove(key(1), Writers.new(), join)
-  cell = history.combined(join)
+  history.remove(key(1), Writers.new(), nest)
+  cell = history.combined(nest)
   expect cell.value is none and cell.weight.rounded() == 0.0 and cell.count == 0
 }
 
@@ -35,8 +34,8 @@ test "values with no key aren't kept apart once no keyed value is before them" {
     history.add(Entry { key: none, value: value + "'", weight: 1.0 })
   }
 
-  history.remove(key(1), Writers.new(), join)
+  history.remove(key(1), Writers.new(), nest)
   expect history.entries.map(entry => entry.value) == ["b", "b'"]
-  history.remove(key(2), Writers.new(), join)
-  expect history.entries.is_empty() and history.combined(join).value == "(a' b')"
+  history.remove(key(2), Writers.new(), nest)
+  expect history.entries.is_empty() and history.combined(nest).value == "(a'b')"
 }

@@ -1,6 +1,5 @@
+import ./tests/helpers { add }
 import ./writers { Writers }
-
-fn add(a: Int, b: Int) -> Int { a + b }
 
 fn key(number: Int) -> WriterKey {
   var writers = Writers.new()

@@ -1,3 +1,5 @@
+import ./tests/helpers { add, nest, values_of }
+
 test "a position is finished once every open writer has moved past it" {
   var buffer = Buffer<Int>.new(8)
   fast = buffer.open(0)
@@ -34,8 +36,6 @@ test "a writer can't start before the stream does" {
   expect buffer.promise_of(buffer.open(-4)) == -4
 }
 
-fn add(a: Int, b: Int) -> Int { a + b }
-
 test "overlapping blocks are combined and counted" {
   var buffer = Buffer<Int>.new(8)
   writer = buffer.open(0)
@@ -52,8 +52,8 @@ test "overlapping blocks are combined and counted" {
 test "the combiner gets the earlier value first" {
   var buffer = Buffer<Text>.new(1)
   writer = buffer.open(0)
-  for word in ["a", "b", "c"] { buffer.write(writer, 0, [word], (a, b) => "{a},{b}") }
-  expect buffer.peek(0)?.value == "a,b,c"
+  for word in ["a", "b", "c"] { buffer.write(writer, 0, [word], nest) }
+  expect buffer.peek(0)?.value == "((ab)c)"
 }
 
 test "a block that partly breaks a rule is refused whole" {
@@ -89,10 +89,6 @@ test "positions at the ends of Int don't overflow" {
   late.write(last, highest - 2, [1, 2], add)
   expect late.write(last, highest - 1, [1, 2], add) fails :over_capacity(_)
   expect late.peek(highest - 1)?.value == 2
-}
-
-fn values_of(take released: Released<Int>) -> List<Int?> {
-  (take released).map(output => output.value)
 }
 
 test "the slowest writer holds back the release" {

@@ -2,12 +2,11 @@
 import overlap { Buffer, Output, Refusal, Writer }
 import random { Rng }
 import tasks
+import ./helpers { add }
 
 const capacity = 8
 
 data Block { at: Int, values: List<Int>, weights: List<F64> }
-
-fn add(a: Int, b: Int) -> Int { a + b }
 
 // The weights differ so much in size that a plain sum of them would depend on the order.
 fn random_block(edit rng: Rng, at: Int) -> Block {

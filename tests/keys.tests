@@ -1,15 +1,6 @@
 // Revising and withdrawing blocks, as a user of the package sees them.
-import overlap { Buffer, Output, Writer }
-
-fn join(a: Text, b: Text) -> Text { "{a}+{b}" }
-
-fn summary<T: Owned + Copy>(output: Output<T>) -> (T?, F64, Int) {
-  (output.value, output.weight, output.count)
-}
-
-fn released<T: Owned + Copy>(edit buffer: Buffer<T>) -> List<(T?, F64, Int)> {
-  buffer.release().map(output => summary(output))
-}
+import overlap { Buffer, Output }
+import ./helpers { add, nest, summaries_of }
 
 fn peeked(buffer: Buffer<Text>, positions: [Int]) -> List<Text?> {
   positions.map(position => buffer.peek(position)?.value)
@@ -18,25 +9,26 @@ fn peeked(buffer: Buffer<Text>, positions: [Int]) -> List<Text?> {
 test "a revision removes the key's values from its position on, and arrives after the others" {
   var buffer = Buffer<Text>.new(8)
   (a, b) = (buffer.open(0), buffer.open(0))
-  buffer.write(a, 0, ["a", "b", "c", "d"], join, key: 1)
-  buffer.write(b, 1, ["p", "q", "r"], join)
-  buffer.write(a, 2, ["x"], join, :uniform(0.5), key: 1)
+  buffer.write(a, 0, ["a", "b", "c", "d"], nest, key: 1)
+  buffer.write(b, 1, ["p", "q", "r"], nest)
+  buffer.write(a, 2, ["x"], nest, :uniform(0.5), key: 1)
   buffer.close(a)
   buffer.close(b)
-  expect released(edit buffer) == [("a", 1.0, 1), ("b+p", 2.0, 2), ("q+x", 1.5, 2), ("r", 1.0, 1)]
+  expect summaries_of(buffer.release())
+    == [("a", 1.0, 1), ("(bp)", 2.0, 2), ("(qx)", 1.5, 2), ("r", 1.0, 1)]
 }
 
 test "a refused revision removes nothing, and an empty one shortens the stream" {
   var buffer = Buffer<Text>.new(8)
   a = buffer.open(0)
-  buffer.write(a, 6, ["a", "b"], join, key: 1)
-  expect buffer.write(a, 6, ["x", "y", "z"], join, key: 1) fails :over_capacity(8)
-  expect buffer.write(a, 6, ["x"], join, :uniform(0.0 / 0.0), key: 1) fails :weight_not_finite
+  buffer.write(a, 6, ["a", "b"], nest, key: 1)
+  expect buffer.write(a, 6, ["x", "y", "z"], nest, key: 1) fails :over_capacity(8)
+  expect buffer.write(a, 6, ["x"], nest, :uniform(0.0 / 0.0), key: 1) fails :weight_not_finite
   expect peeked(buffer, [6, 7]) == ["a", "b"]
 
-  buffer.write(a, 7, [], join, key: 1)
+  buffer.write(a, 7, [], nest, key: 1)
   buffer.close(a)
-  outputs = released(edit buffer)
+  outputs = summaries_of(buffer.release())
   expect outputs.size == 7 and outputs[6] == ("a", 1.0, 1)
   expect outputs[..6].all(output => output == (none, 0.0, 0))
 }
@@ -44,12 +36,12 @@ test "a refused revision removes nothing, and an empty one shortens the stream" 
 test "a key may hold several runs, and a revision removes all the later ones" {
   var buffer = Buffer<Text>.new(8)
   a = buffer.open(0)
-  buffer.write(a, 0, ["a", "b"], join, key: 1)
-  buffer.write(a, 4, ["c"], join, key: 1)
+  buffer.write(a, 0, ["a", "b"], nest, key: 1)
+  buffer.write(a, 4, ["c"], nest, key: 1)
   expect peeked(buffer, [0, 1, 2, 3, 4]) == ["a", "b", none, none, "c"]
-  buffer.write(a, 1, ["x"], join, key: 1)
+  buffer.write(a, 1, ["x"], nest, key: 1)
   buffer.close(a)
-  expect released(edit buffer) == [("a", 1.0, 1), ("x", 1.0, 1)]
+  expect summaries_of(buffer.release()) == [("a", 1.0, 1), ("x", 1.0, 1)]
 }
 
 // The block starts with every fault that it can have, and loses one at each step.
@@ -57,28 +49,26 @@ test "an empty block under a key is refused as a withdrawal is, and then for its
   var buffer = Buffer<Text>.new(8)
   (closed, a) = (buffer.open(2), buffer.open(2))
   buffer.close(closed)
-  buffer.write(a, 2, ["a"], join, key: 1)
-  expect buffer.write(closed, 1, [], join, :per_value([1.0]), key: 1) fails :closed_writer
-  expect buffer.write(a, 1, [], join, :per_value([1.0]), key: 1) fails :broken_promise(2)
-  expect buffer.write(a, 2, [], join, :per_value([1.0]), key: 1) fails :wrong_weight_count
-  expect buffer.write(a, 2, [], join, :uniform(F64.infinity()), key: 1) fails :weight_not_finite
-  expect buffer.write(a, Int.max_value(), [], join, key: 1) succeeds
+  buffer.write(a, 2, ["a"], nest, key: 1)
+  expect buffer.write(closed, 1, [], nest, :per_value([1.0]), key: 1) fails :closed_writer
+  expect buffer.write(a, 1, [], nest, :per_value([1.0]), key: 1) fails :broken_promise(2)
+  expect buffer.write(a, 2, [], nest, :per_value([1.0]), key: 1) fails :wrong_weight_count
+  expect buffer.write(a, 2, [], nest, :uniform(F64.infinity()), key: 1) fails :weight_not_finite
+  expect buffer.write(a, Int.max_value(), [], nest, key: 1) succeeds
   expect peeked(buffer, [2]) == ["a"]
 }
 
 test "a closed writer's keyed values lengthen the stream, when another's further ones are removed" {
   var buffer = Buffer<Text>.new(8)
   (a, b) = (buffer.open(0), buffer.open(0))
-  buffer.write(a, 1, ["a"], join, key: 1)
-  buffer.write(b, 1, ["p", "q", "r"], join, key: 1)
+  buffer.write(a, 1, ["a"], nest, key: 1)
+  buffer.write(b, 1, ["p", "q", "r"], nest, key: 1)
   buffer.close(a)
-  buffer.write(b, 0, [], join, key: 1)
+  buffer.write(b, 0, [], nest, key: 1)
   buffer.close(b)
   expect buffer.finished_before() == 2
-  expect released(edit buffer) == [(none, 0.0, 0), ("a", 1.0, 1)]
+  expect summaries_of(buffer.release()) == [(none, 0.0, 0), ("a", 1.0, 1)]
 }
-
-fn nest(earlier: Text, new: Text) -> Text { "({earlier}{new})" }
 
 test "a closed writer's keyed values keep their places in the order of arrival" {
   var buffer = Buffer<Text>.new(8)
@@ -92,7 +82,7 @@ test "a closed writer's keyed values keep their places in the order of arrival" 
   expect peeked(buffer, [0]) == ["((((ab)c)d)e)"]
   expect buffer.withdraw(b, 1, nest) == 1
   buffer.close(b)
-  expect released(edit buffer) == [("(((ac)d)e)", 4.0, 4)]
+  expect summaries_of(buffer.release()) == [("(((ac)d)e)", 4.0, 4)]
 }
 
 test "a withdrawal leaves no trace in a float's last bits, or in the weight" {
@@ -102,7 +92,7 @@ test "a withdrawal leaves no trace in a float's last bits, or in the weight" {
   buffer.write(a, 0, [0.2, 0.2], (x, y) => x + y, :uniform(1e300), key: 1)
   expect buffer.withdraw(a, 1, (x, y) => x + y) == 2
   buffer.promise(a, 2)
-  expect released(edit buffer) == [(0.1, 1.0, 1), (none, 0.0, 0)]
+  expect summaries_of(buffer.release()) == [(0.1, 1.0, 1), (none, 0.0, 0)]
 }
 
 fn subtract(earlier: Int, new: Int) -> Int { earlier - new }
@@ -124,33 +114,33 @@ test "what remains is combined in order of arrival, even by subtraction" {
 test "nothing before the writer's promise can be revised or withdrawn" {
   var buffer = Buffer<Text>.new(8)
   a = buffer.open(0)
-  buffer.write(a, 0, ["a", "b", "c", "d"], join, key: 1)
+  buffer.write(a, 0, ["a", "b", "c", "d"], nest, key: 1)
   buffer.promise(a, 2)
-  expect buffer.withdraw(a, 1, join, from: 1) fails :broken_promise(2)
-  expect buffer.withdraw(a, 9, join, from: 1) fails :broken_promise(2)
-  expect buffer.write(a, 1, ["x"], join, key: 1) fails :broken_promise(2)
-  expect buffer.write(a, 1, [], join, key: 1) fails :broken_promise(2)
-  expect released(edit buffer) == [("a", 1.0, 1), ("b", 1.0, 1)]
+  expect buffer.withdraw(a, 1, nest, from: 1) fails :broken_promise(2)
+  expect buffer.withdraw(a, 9, nest, from: 1) fails :broken_promise(2)
+  expect buffer.write(a, 1, ["x"], nest, key: 1) fails :broken_promise(2)
+  expect buffer.write(a, 1, [], nest, key: 1) fails :broken_promise(2)
+  expect summaries_of(buffer.release()) == [("a", 1.0, 1), ("b", 1.0, 1)]
 
-  expect buffer.withdraw(a, 1, join, from: 100) == 0
-  expect buffer.withdraw(a, 1, join) == 2
-  expect buffer.withdraw(a, 1, join) == 0
+  expect buffer.withdraw(a, 1, nest, from: 100) == 0
+  expect buffer.withdraw(a, 1, nest) == 2
+  expect buffer.withdraw(a, 1, nest) == 0
   buffer.close(a)
-  expect released(edit buffer) == [] and buffer.position == 2
+  expect summaries_of(buffer.release()) == [] and buffer.position == 2
 }
 
 test "a key belongs to its writer, and can be used again" {
   var buffer = Buffer<Text>.new(8), other = Buffer<Text>.new(8)
   (a, b) = (buffer.open(0), buffer.open(0))
-  buffer.write(a, 0, ["a"], join, key: 7)
-  buffer.write(b, 0, ["b"], join, key: 7)
-  expect buffer.withdraw(a, 7, join) == 1
+  buffer.write(a, 0, ["a"], nest, key: 7)
+  buffer.write(b, 0, ["b"], nest, key: 7)
+  expect buffer.withdraw(a, 7, nest) == 1
   buffer.close(b)
-  expect buffer.withdraw(b, 7, join) fails :closed_writer
-  expect buffer.withdraw(other.open(0), 7, join) fails :closed_writer
-  buffer.write(a, 0, ["c"], join, key: 7)
+  expect buffer.withdraw(b, 7, nest) fails :closed_writer
+  expect buffer.withdraw(other.open(0), 7, nest) fails :closed_writer
+  buffer.write(a, 0, ["c"], nest, key: 7)
   buffer.close(a)
-  expect released(edit buffer) == [("b+c", 2.0, 2)]
+  expect summaries_of(buffer.release()) == [("(bc)", 2.0, 2)]
 }
 
 test "keys and positions at the ends of Int don't overflow" {
@@ -158,11 +148,11 @@ test "keys and positions at the ends of Int don't overflow" {
   (start, key) = (each(lowest, highest - 2), each(lowest, highest))
   var buffer = Buffer<Text>.new(8, start)
   a = buffer.open(start)
-  buffer.write(a, start, ["a", "b"], join, key: key)
-  expect buffer.withdraw(a, key, join, from: highest) == 0
-  expect buffer.withdraw(a, key, join, from: start + 1) == 1
+  buffer.write(a, start, ["a", "b"], nest, key: key)
+  expect buffer.withdraw(a, key, nest, from: highest) == 0
+  expect buffer.withdraw(a, key, nest, from: start + 1) == 1
   buffer.close(a)
-  expect released(edit buffer) == [("a", 1.0, 1)]
+  expect summaries_of(buffer.release()) == [("a", 1.0, 1)]
 }
 
 // test/cost.py runs this for five million rounds, and measures its memory.
@@ -170,10 +160,10 @@ test "a stream of fresh keys, each revised once, gives only the revisions" {
   var buffer = Buffer<Int>.new(8)
   a = buffer.open(0)
   for n in 0..100 {
-    buffer.write(a, n, [1, 1, 1, 1], (x, y) => x + y, key: n)
-    buffer.write(a, n, [2, 2, 2, 2], (x, y) => x + y, key: n)
+    buffer.write(a, n, [1, 1, 1, 1], add, key: n)
+    buffer.write(a, n, [2, 2, 2, 2], add, key: n)
     buffer.promise(a, n + 1)
     count = min(n + 1, 4)
-    expect released(edit buffer) == [(2 * count, F64(count), count)]
+    expect summaries_of(buffer.release()) == [(2 * count, F64(count), count)]
   }
 }

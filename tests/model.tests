@@ -2,6 +2,7 @@
 import math
 import overlap { Buffer, Output, Refusal, Weights, Writer }
 import random
+import ./helpers { nest }
 
 data Contribution { writer: Int, key: Int?, position: Int, value: Text, weight: F64 }
 
@@ -71,7 +72,7 @@ fn Model.output(self, position: Int) -> Output<Text> {
   items = @contributions.filter(item => item.position == position)
   var value: Text? = none
   for item in items {
-    value = if value is some(earlier) { join(earlier, item.value) } else { item.value }
+    value = if value is some(earlier) { nest(earlier, item.value) } else { item.value }
   }
 
   Output {
@@ -112,10 +113,6 @@ fn refusal_of(call: fn() fails Refusal) -> Refusal? {
   call() catch refusal { return refusal }
   none
 }
-
-// This is neither associative, commutative nor idempotent, so a value shows exactly what went into
-// it.
-fn join(earlier: Text, new: Text) -> Text { "({earlier}+{new})" }
 
 test "it agrees with the model, whatever the writers do" (seed: u64) {
   compare_with_model(seed, keys: 0, steps: 150, has_clock: false)
@@ -172,8 +169,8 @@ fn compare_with_model(seed: u64, keys: Size, steps: Size, has_clock: Bool) {
         // them.
         foreign = other_buffer.open(start)
         expect buffer.promise(foreign, at) fails :closed_writer
-        expect buffer.write(foreign, at, ["foreign"], join, key: key) fails :closed_writer
-        expect buffer.withdraw(foreign, key else 0, join) fails :closed_writer
+        expect buffer.write(foreign, at, ["foreign"], nest, key: key) fails :closed_writer
+        expect buffer.withdraw(foreign, key else 0, nest) fails :closed_writer
         buffer.close(foreign)
       }
       13 | 14 => {
@@ -181,7 +178,7 @@ fn compare_with_model(seed: u64, keys: Size, steps: Size, has_clock: Bool) {
         from: Int? = if rng.below(3) == 0 { none } else { at }
         var removed = 0, expected = 0
         refusal = refusal_of(() => {
-          removed = buffer.withdraw(writers[writer], number, join, from)
+          removed = buffer.withdraw(writers[writer], number, nest, from)
         })
 
         expect refusal == refusal_of(() => { expected = model.withdraw(writer, number, from) })
@@ -202,7 +199,7 @@ fn compare_with_model(seed: u64, keys: Size, steps: Size, has_clock: Bool) {
         var weights = block.map(item => item.weight)
         if rng.below(12) == 0 { weights.push(1.0) }
         refusal = refusal_of(() => {
-          buffer.write(writers[writer], at, values, join, :per_value(weights), key)
+          buffer.write(writers[writer], at, values, nest, :per_value(weights), key)
         })
 
         expect refusal == refusal_of(() => model.write(writer, key, at, block, weights.size))
