@@ -1,5 +1,7 @@
 // Helpers that several test files share.
-import overlap { Output, Released }
+import ../history { WriterKey }
+import ../overlap { Output, Released }
+import ../writers { Writers }
 
 pub fn add(a: Int, b: Int) -> Int { a + b }
 
@@ -18,4 +20,10 @@ pub fn values_of<T: Owned + Copy>(take released: Released<T>) -> List<T?> {
 // Returns each output's value, weight and count.
 pub fn summaries_of<T: Owned + Copy>(take released: Released<T>) -> List<(T?, F64, Int)> {
   (take released).map(output => (output.value, output.weight, output.count))
+}
+
+// Opens a writer, and returns its first `count` keys.
+pub fn open_keys(edit writers: Writers, count: Size) -> List<WriterKey> {
+  writer = writers.open(Int.min_value(), tag: 7)
+  List.filled_by(count, number => WriterKey { writer, number })
 }
