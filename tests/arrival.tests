@@ -2,7 +2,7 @@
 import overlap { Buffer, Output, Refusal, Writer }
 import random { Rng }
 import tasks
-import ./helpers { add }
+import ./helpers { add, hole_at }
 
 const capacity = 8
 
@@ -72,6 +72,30 @@ fn Mixer.tick(edit self, now: Int) -> Int {
 
 fn Mixer.outputs_so_far(self) -> List<Output<Int>> { @outputs }
 
+// A block that a racing writer will write, and how long it waits before each try.
+data TimedBlock { block: Block, delay: Duration }
+
+fn random_timed_block(edit rng: Rng, at: Int) -> TimedBlock {
+  TimedBlock { block: random_block(edit rng, at), delay: Duration.from_ms(1 + rng.below(20)) }
+}
+
+// Offers each block until it fits, and then closes the writer.
+fn offer_all(writer: Writer, plan: [TimedBlock]) {
+  for timed in plan {
+    _ = tasks.sleep(timed.delay)
+    while not SharedMixer.offer(writer, timed.block) { _ = tasks.sleep(timed.delay) }
+  }
+
+  SharedMixer.finish(writer)
+}
+
+// What a single writer gets from all the plans, with holes added if it stops short of `end`.
+fn written_alone(plans: [List<TimedBlock>], end: Int) -> List<Output<Int>> {
+  var outputs = written_in_order(plans.flatten().map(timed => timed.block))
+  for position in outputs.size..end { outputs.push(hole_at(position)) }
+  outputs
+}
+
 test "tasks that race through a small buffer get the output of a single writer" (seed: u64)
     with SharedMixer = Mixer { buffer: Buffer.new(capacity) } {
   var rng = random.new(seed)
@@ -79,28 +103,16 @@ test "tasks that race through a small buffer get the output of a single writer" 
     var at = 0
     List.filled_by(8, _ => {
       at += rng.below(7)
-      (random_block(edit rng, at), Duration.from_ms(1 + rng.below(20)))
+      random_timed_block(edit rng, at)
     })
   })
 
   writers = plans.map(_ => SharedMixer.open())
-  _ = tasks.map_index(plans.size, index => {
-    for (block, delay) in plans[index] {
-      _ = tasks.sleep(delay)
-      while not SharedMixer.offer(writers[index], block) { _ = tasks.sleep(delay) }
-    }
-
-    SharedMixer.finish(writers[index])
-  })
+  _ = tasks.map_index(plans.size, index => offer_all(writers[index], plans[index]))
 
   // An empty last block is promised here, and so may add holes at the end.
-  blocks = plans.flatten().map(((block, _)) => block)
-  var expected = written_in_order(blocks)
-  for position in expected.size..(blocks.map(block => block.at).max() else 0) {
-    expected.push(Output { position, value: none, weight: 0.0, count: 0 })
-  }
-
-  expect SharedMixer.outputs_so_far() == expected
+  last_promise = plans.flatten().map(timed => timed.block.at).max() else 0
+  expect SharedMixer.outputs_so_far() == written_alone(plans, end: last_promise)
 }
 
 // The writers make ordinary releases as they go, so the two kinds are mixed.
@@ -109,9 +121,7 @@ test "a clock that races with writers, and then outlasts them, loses nothing" (s
   end = 100  // No block reaches this far.
   var rng = random.new(seed)
   plans = List.filled_by(3, _ => {
-    List.filled_by(6, index => {
-      (random_block(edit rng, 7 * index + rng.below(7)), Duration.from_ms(1 + rng.below(20)))
-    })
+    List.filled_by(6, index => random_timed_block(edit rng, 7 * index + rng.below(7)))
   })
 
   writers = plans.map(_ => SharedMixer.open())
@@ -123,21 +133,11 @@ test "a clock that races with writers, and then outlasts them, loses nothing" (s
         now = min(now + 3, end)
       }
     } else {
-      for (block, delay) in plans[index] {
-        _ = tasks.sleep(delay)
-        while not SharedMixer.offer(writers[index], block) { _ = tasks.sleep(delay) }
-      }
-
-      SharedMixer.finish(writers[index])
+      offer_all(writers[index], plans[index])
     }
   })
 
-  var expected = written_in_order(plans.flatten().map(((block, _)) => block))
-  for position in expected.size..end {
-    expected.push(Output { position, value: none, weight: 0.0, count: 0 })
-  }
-
-  expect SharedMixer.outputs_so_far() == expected
+  expect SharedMixer.outputs_so_far() == written_alone(plans, end)
 }
 
 // An empty block stands for a withdrawal.
@@ -177,19 +177,16 @@ test "order only matters among the calls under one writer's one key" (seed: u64)
 test "tasks that race to revise the same key get the output of their final blocks" (seed: u64)
     with SharedMixer = Mixer { buffer: Buffer.new(capacity) } {
   var rng = random.new(seed)
-  plans = List.filled_by(4, _ => {
-    List.filled_by(6, _ => (random_block(edit rng, 0), Duration.from_ms(1 + rng.below(20))))
-  })
-
+  plans = List.filled_by(4, _ => List.filled_by(6, _ => random_timed_block(edit rng, 0)))
   writers = plans.map(_ => SharedMixer.open())
   _ = tasks.map_index(plans.size, index => {
-    for (block, delay) in plans[index] {
-      _ = tasks.sleep(delay)
-      SharedMixer.replace_all(writers[index], block)
+    for timed in plans[index] {
+      _ = tasks.sleep(timed.delay)
+      SharedMixer.replace_all(writers[index], timed.block)
     }
 
     SharedMixer.finish(writers[index])
   })
 
-  expect SharedMixer.outputs_so_far() == written_in_order(plans.map(plan => plan[5].0))
+  expect SharedMixer.outputs_so_far() == written_in_order(plans.map(plan => plan[5].block))
 }

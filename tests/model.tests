@@ -126,6 +126,23 @@ test "it agrees with the model when a clock releases too" (seed: u64) {
   compare_with_model(seed, keys: each(0, 4), steps: 200, has_clock: true)
 }
 
+// How often each call is drawn, as its share of a run.
+table Call       | without_keys: Size | with_keys: Size {
+  open           | 1                  | 1
+  close          | 1                  | 1
+  promise        | 2                  | 2
+  release        | 2                  | 2
+  foreign_writer | 1                  | 1
+  withdraw       | 0                  | 2
+  write          | 6                  | 11
+}
+
+fn calls_to_draw_from(has_keys: Bool) -> List<Call> {
+  Call.all.flat_map(
+    call => List.filled(if has_keys { call.with_keys } else { call.without_keys }, call)
+  )
+}
+
 // Each position is drawn from just around the buffer, so that many calls are refused and many not.
 fn compare_with_model(seed: u64, keys: Size, steps: Size, has_clock: Bool) {
   var rng = random.new(seed)
@@ -135,6 +152,7 @@ fn compare_with_model(seed: u64, keys: Size, steps: Size, has_clock: Bool) {
   var writers = [buffer.open(start)].list()
   model.open(start)
   var other_buffer = Buffer<Text>.new(capacity, start)
+  calls = calls_to_draw_from(has_keys: keys > 0)
 
   for step in 0..steps {
     if has_clock and rng.below(8) == 0 {
@@ -145,26 +163,26 @@ fn compare_with_model(seed: u64, keys: Size, steps: Size, has_clock: Bool) {
     writer = writers.size - 1 - rng.below(min(writers.size, 3))
     at = model.position - 1 + rng.below(capacity + 4)
     key: Int? = if keys == 0 or rng.below(4) == 0 { none } else { rng.below(keys) }
-    match rng.below(if keys == 0 { 13 } else { 20 }) {
-      0 => {
+    match calls[rng.below(calls.size)] {
+      :open => {
         refusal = refusal_of(() => writers.push(buffer.open(at)))
         expect refusal == refusal_of(() => model.open(at))
       }
-      1 => {
+      :close => {
         // The oldest open writer closes, or else it would hold back the stream for good.
         closing = model.promises.find_where(promise => promise is not none) else writer
         buffer.close(writers[closing])
         model.promises[closing] = none
       }
-      2 | 3 => {
+      :promise => {
         refusal = refusal_of(() => buffer.promise(writers[writer], at))
         expect refusal == refusal_of(() => model.promise(writer, at))
       }
-      4 | 5 => {
+      :release => {
         limit: Size? = if rng.below(2) == 0 { none } else { rng.below(4) }
         expect buffer.release(limit).list() == model.release(limit)
       }
-      6 => {
+      :foreign_writer => {
         // Another buffer's writers have the same ids as this one's, and the model never hears of
         // them.
         foreign = other_buffer.open(start)
@@ -173,7 +191,7 @@ fn compare_with_model(seed: u64, keys: Size, steps: Size, has_clock: Bool) {
         expect buffer.withdraw(foreign, key else 0, nest) fails :closed_writer
         buffer.close(foreign)
       }
-      13 | 14 => {
+      :withdraw => {
         number = key else keys  // Nothing is ever written under that one.
         from: Int? = if rng.below(3) == 0 { none } else { at }
         var removed = 0, expected = 0
@@ -184,7 +202,7 @@ fn compare_with_model(seed: u64, keys: Size, steps: Size, has_clock: Bool) {
         expect refusal == refusal_of(() => { expected = model.withdraw(writer, number, from) })
         expect removed == expected
       }
-      else => {
+      :write => {
         block = List.filled_by(rng.below(5), index => {
           Contribution {
             writer,
