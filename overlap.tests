@@ -300,3 +300,40 @@ test "a copy of a buffer shares only the writers that were open when it was made
   duplicate.close(before)
   expect duplicate.promise_of(before) is none and original.promise_of(before) == 3
 }
+
+test "a release that's kept still gives its outputs after the buffer has moved on" {
+  var buffer = Buffer<Text>.new(3)
+  writer = buffer.open(0)
+  buffer.write(writer, 0, ["a", "b", "c"], nest)
+  buffer.promise(writer, 3)
+  var kept = buffer.release()
+  expect kept.next()?.value == "a"
+  expect values_of(buffer.release()) == [] and buffer.position == 3
+  expect buffer.write(writer, 3, ["x", "y", "z"], nest) succeeds
+  expect (take kept).list() == [
+    Output<Text> { position: 1, value: "b", weight: 1.0, count: 1 },
+    Output<Text> { position: 2, value: "c", weight: 1.0, count: 1 },
+  ]
+}
+
+test "a buffer with no capacity takes only empty blocks, and still releases holes" {
+  var buffer = Buffer<Text>.new(0)
+  writer = buffer.open(0)
+  expect buffer.write(writer, 0, [], nest, key: 1) succeeds
+  expect buffer.write(writer, 0, ["a"], nest) fails :over_capacity(0)
+  buffer.promise(writer, 2)
+  expect values_of(buffer.release()) == [none, none]
+  expect buffer.write(writer, 2, ["a"], nest) fails :over_capacity(2)
+}
+
+test "a value that's none isn't a hole" {
+  var buffer = Buffer<Int?>.new(8)
+  writer = buffer.open(0)
+  nothing: Int? = none
+  buffer.write(writer, 1, [nothing], (earlier, _) => earlier)
+  buffer.close(writer)
+  expect buffer.release().list() == [
+    Output<Int?> { position: 0, value: none, weight: 0.0, count: 0 },
+    Output<Int?> { position: 1, value: some(nothing), weight: 1.0, count: 1 },
+  ]
+}

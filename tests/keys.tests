@@ -1,6 +1,6 @@
 // Revising and withdrawing blocks, as a user of the package sees them.
 import overlap { Buffer, Output }
-import ./helpers { add, nest, summaries_of }
+import ./helpers { add, nest, summaries_of, values_of }
 
 fn peeked(buffer: Buffer<Text>, positions: [Int]) -> List<Text?> {
   positions.map(position => buffer.peek(position)?.value)
@@ -166,4 +166,60 @@ test "a stream of fresh keys, each revised once, gives only the revisions" {
     count = min(n + 1, 4)
     expect summaries_of(buffer.release()) == [(2 * count, F64(count), count)]
   }
+}
+
+test "a copy of a buffer has keyed values of its own" {
+  var original = Buffer<Text>.new(8)
+  a = original.open(0)
+  original.write(a, 0, ["a", "b"], nest, key: 1)
+  original.write(a, 0, ["p"], nest)
+  var duplicate = copy original
+  expect duplicate.withdraw(a, 1, nest) == 2
+  original.write(a, 1, ["x"], nest, key: 1)
+  original.close(a)
+  duplicate.close(a)
+  expect values_of(original.release()) == ["(ap)", "x"]
+  expect values_of(duplicate.release()) == ["p"]
+}
+
+test "a withdrawal straight after two closes keeps the closed writers' values in order" {
+  var buffer = Buffer<Text>.new(8)
+  (a, b, c) = (buffer.open(0), buffer.open(0), buffer.open(0))
+  buffer.write(a, 0, ["a"], nest, key: 1)
+  buffer.write(b, 0, ["b"], nest, key: 1)
+  buffer.write(c, 0, ["c", "d"], nest, key: 1)
+  buffer.write(a, 0, ["e"], nest, key: 2)
+  buffer.close(b)
+  buffer.close(a)
+  expect peeked(buffer, [0]) == ["(((ab)c)e)"]
+  expect buffer.withdraw(c, 1, nest) == 2
+  buffer.close(c)
+  expect summaries_of(buffer.release()) == [("((ab)e)", 3.0, 3)]
+}
+
+test "a key can be revised after another's close and a partial release" {
+  var buffer = Buffer<Text>.new(8)
+  (a, b) = (buffer.open(0), buffer.open(0))
+  buffer.write(a, 0, ["a", "b", "c"], nest, key: 1)
+  buffer.write(b, 0, ["p", "q", "r"], nest, key: 1)
+  buffer.close(a)
+  buffer.promise(b, 2)
+  expect values_of(buffer.release(1)) == ["(ap)"]
+
+  buffer.write(b, 2, ["x", "y"], nest, key: 1)
+  buffer.close(b)
+  outputs = buffer.release().list()
+  expect outputs.map(output => output.value) == ["(bq)", "(cx)", "y"]
+  expect outputs.map(output => output.position) == [1, 2, 3]
+}
+
+test "a withdrawal brings an infinite weight back into range" {
+  var buffer = Buffer<Int>.new(8)
+  a = buffer.open(0)
+  most = F64.max_value()
+  buffer.write(a, 0, [1], add, :uniform(most))
+  buffer.write(a, 0, [2], add, :uniform(most), key: 1)
+  expect buffer.peek(0)?.weight == F64.infinity()
+  expect buffer.withdraw(a, 1, add) == 1
+  expect buffer.peek(0) == Output<Int> { position: 0, value: 1, weight: most, count: 1 }
 }
