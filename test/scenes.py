@@ -1,9 +1,9 @@
 #!/usr/bin/env python3
 # Draws scenes of calls, plays each many times at new positions, and checks what that costs.
-import collections, os, random, shutil, subprocess, sys, tempfile
+import collections, random
+from measure import built
 
 Step = collections.namedtuple("Step", "call writer key times at size")
-Cost = collections.namedtuple("Cost", "peak_kb seconds")
 
 ROUNDS = 1000
 MANY = 200
@@ -56,12 +56,11 @@ def model(scene):
     return sum(map(len, values.values())), needed, most
 
 
-def measure(scene, rounds):
+def play(scene, rounds):
     steps = [" ".join(map(str, step)) for step in scene]
-    done = run("time", "-f", "%M %U %S", program, str(rounds), *steps)
-    assert int(done.stdout) == rounds * model(scene)[0], scene
-    peak_kb, user, system = done.stderr.split()
-    return Cost(int(peak_kb), float(user) + float(system))
+    done = run(rounds, *steps)
+    assert int(done.output) == rounds * model(scene)[0], scene
+    return done
 
 
 # A scene that needs much memory for a moment may only go on taking it for what's still needed.
@@ -73,7 +72,7 @@ def memory_fault(rng, has_close):
             scene = with_a_close(rng, scene)
         _, needed, most = model(scene)
 
-    grown = measure(scene, ROUNDS).peak_kb - measure(scene, 1).peak_kb
+    grown = play(scene, ROUNDS).peak_kb - play(scene, 1).peak_kb
     allowed = ROUNDS * (BYTES_PER_ROUND + BYTES_PER_VALUE * needed) // 1000
     if grown > allowed:
         return f"{scene} grew by {grown} KB, and not {allowed}"
@@ -87,25 +86,12 @@ def gap_fault(rng):
         scene.append(Step(call, rng.randrange(2), rng.randrange(2), 1, rng.choice([0, FAR]), size))
 
     scene += [Step("close", writer, None, 1, 0, 0) for writer in rng.sample(range(2), 2)]
-    slower = measure(scene, ROUNDS).seconds - measure(scene, 1).seconds
+    slower = play(scene, ROUNDS).seconds - play(scene, 1).seconds
     if slower > 0.5:
         return f"{scene} took {slower} s more than its first round"
 
 
-def run(*command):
-    return subprocess.run(command, check=True, capture_output=True, text=True, timeout=120)
-
-
-# A child of Python would count Python's memory in its peak, and one of GNU time doesn't.
-if not shutil.which("time"):
-    with open(os.environ["SKIP_FILE"], "w") as reason:
-        reason.write("it needs GNU time")
-    sys.exit(0)
-
-with tempfile.TemporaryDirectory() as folder:
-    program = os.path.join(folder, "scene")
-    run("stet", "build", "bench/scene.stet", "-o", program)
-
+with built("scene") as run:
     found = [memory_fault(random.Random(seed), has_close=seed >= 80) for seed in range(130)]
     found += [gap_fault(random.Random(seed)) for seed in range(40)]
     faults = [fault for fault in found if fault]

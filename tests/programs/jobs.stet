@@ -1,5 +1,5 @@
-// Runs one long job that uses keys, and checks its output. test/cost.py compares the memory and
-// the time of small runs and large ones.
+// Runs one long job that uses keys, and checks its output. test/cost.py names the job by its
+// function, and measures it.
 import overlap { Buffer }
 
 fn add(a: Int, b: Int) -> Int { a + b }
@@ -51,21 +51,21 @@ fn one_moving_key(rounds: Int) {
   }
 }
 
-// One key holds a value on each side of many other keys, and both are revised. Returns the time
-// that those rounds took.
-fn among_keys(others: Size, rounds: Int) -> Duration {
+// One key holds a value on each side of many other keys, and both are revised. Prints the
+// seconds that a million such rounds took.
+fn among_keys(others: Size) {
   var buffer = Buffer<Int>.new(2 * others + 2)
   writer = buffer.open(0)
   for n in 1..=others { buffer.write(writer, n, [1], add, key: n) }
 
   start = Clock.monotonic()
-  for n in 0..rounds {
+  for n in 0..1_000_000 {
     buffer.write(writer, 0, [n], add, key: 0)
     check(buffer.peek(2 * others + 1)?.count == 0)
     buffer.write(writer, 2 * others + 1, [n], add, key: 0)
   }
 
-  Clock.monotonic() - start
+  Console.print("{(Clock.monotonic() - start).float_seconds()}")
 }
 
 // Each month has two forecasts, which are both revised after 5,000 orders.
@@ -96,6 +96,9 @@ fn bids(days: Size) {
   buffer.close(writer)
   check_ones(edit buffer, outputs: days, count: 1)
 }
+
+fn keys_cut_by_withdrawals(keys: Size) { cut_keys(keys, is_revised: false) }
+fn keys_cut_by_revisions(keys: Size) { cut_keys(keys, is_revised: true) }
 
 // Each key writes a long block, and is cut back to its first value, or revised to its first two.
 fn cut_keys(keys: Size, is_revised: Bool) {
@@ -193,6 +196,9 @@ fn revised_over_a_closed_key(rounds: Size) {
   check_ones(edit buffer, outputs: 30, count: rounds + 2)
 }
 
+fn crowd_closing_oldest_first(size: Size) { crowd(size, is_oldest_first: true) }
+fn crowd_closing_newest_first(size: Size) { crowd(size, is_oldest_first: false) }
+
 // Many writers have a key at one position. They close in turn, while another adds to it.
 fn crowd(size: Size, is_oldest_first: Bool) {
   var buffer = Buffer<Int>.new(1)
@@ -208,8 +214,11 @@ fn crowd(size: Size, is_oldest_first: Bool) {
   check_ones(edit buffer, outputs: 1, count: 2 * size)
 }
 
+fn idle_writers(count: Size) { leave_idle(count, is_written: false) }
+fn idle_writers_after_a_key(count: Size) { leave_idle(count, is_written: true) }
+
 // Many writers stay open, and each withdraws a key, which it may have written under.
-fn idle_writers(count: Size, is_written: Bool) {
+fn leave_idle(count: Size, is_written: Bool) {
   var buffer = Buffer<Int>.new(1)
   for _ in 0..count {
     writer = buffer.open(0)
@@ -232,27 +241,27 @@ fn check(is_right: Bool) {
 }
 
 fn main() {
-  [job, argument] = Env.args() else panic("usage: keys JOB SIZE")
+  [job, argument] = Env.args() else panic("usage: jobs JOB SIZE")
   size = argument.to_int() else panic("the size isn't a number")
   match job {
-    "fresh" => fresh_keys(size)
-    "withdrawn" => withdrawn_keys(size)
-    "one" => one_key(size)
-    "moving" => one_moving_key(size)
+    "fresh_keys" => fresh_keys(size)
+    "withdrawn_keys" => withdrawn_keys(size)
+    "one_key" => one_key(size)
+    "one_moving_key" => one_moving_key(size)
+    "among_keys" => among_keys(size)
     "forecasts" => forecasts(size)
     "bids" => bids(size)
-    "cut-by-withdrawals" => cut_keys(size, is_revised: false)
-    "cut-by-revisions" => cut_keys(size, is_revised: true)
-    "cut-by-releases" => keys_cut_by_releases(size)
-    "canceled" => canceled_sounds(size)
-    "over-closed" => over_a_closed_key(size)
-    "all-closed" => closed_keys(size)
-    "revised-over-closed" => revised_over_a_closed_key(size)
-    "oldest-first" => crowd(size, is_oldest_first: true)
-    "newest-first" => crowd(size, is_oldest_first: false)
-    "idle" => idle_writers(size, is_written: false)
-    "idle-after-a-key" => idle_writers(size, is_written: true)
-    "among" => Console.print("{among_keys(size, rounds: 1_000_000).float_seconds()}")
+    "keys_cut_by_withdrawals" => keys_cut_by_withdrawals(size)
+    "keys_cut_by_revisions" => keys_cut_by_revisions(size)
+    "keys_cut_by_releases" => keys_cut_by_releases(size)
+    "canceled_sounds" => canceled_sounds(size)
+    "over_a_closed_key" => over_a_closed_key(size)
+    "closed_keys" => closed_keys(size)
+    "revised_over_a_closed_key" => revised_over_a_closed_key(size)
+    "crowd_closing_oldest_first" => crowd_closing_oldest_first(size)
+    "crowd_closing_newest_first" => crowd_closing_newest_first(size)
+    "idle_writers" => idle_writers(size)
+    "idle_writers_after_a_key" => idle_writers_after_a_key(size)
     else => panic("there's no such job")
   }
 }
