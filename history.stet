@@ -116,7 +116,7 @@ pub spec fn History.count_of(self, key: WriterKey) -> Int {
   @entries.count(entry => entry.key == key)
 }
 
-pub spec fn History.has(self, key: WriterKey) -> Bool { @count_of(key) > 0 }
+pub spec fn History.holds(self, key: WriterKey) -> Bool { @count_of(key) > 0 }
 
 // Whether it has the key's value if it did before, unless that's final, and has gained none.
 pub spec fn History.keeps_value_of(
@@ -144,6 +144,35 @@ pub spec fn History.agrees_with(self, writers: Writers) -> Bool {
     and @entries[@leading_final].is_removable(writers)
     and @leads_with_final(writers)
     and every entry in @entries { entry.is_final(writers) or entry.is_removable(writers) }
+}
+
+// What a close may do: the history has the same values, or has gone since they're all final.
+pub spec fn is_closed_from<T: Owned + Copy>(
+  after: History<T>?,
+  before: History<T>?,
+  writers: Writers,
+) -> Bool {
+  earlier = before else return after is none
+  match after {
+    some(now) => identical(now.settled, earlier.settled) and identical(now.entries, earlier.entries)
+    none => every entry in earlier.entries { entry.is_final(writers) }
+  }
+}
+
+// What settling may do: the history is as it was, or has had its leading final entries settled.
+pub spec fn is_settled_from<T: Owned + Copy>(
+  after: History<T>?,
+  before: History<T>?,
+  writers: Writers,
+  combine: fn(T, T) -> T,
+) -> Bool {
+  earlier = before else return after is none
+  now = after else return false
+  identical(now, earlier)
+    or now.leading_final == 0
+      and earlier.leads_with_final(writers)
+      and identical(now.entries, earlier.entries[earlier.leading_final..])
+      and follows(now.settled, earlier.settled, earlier.entries[..earlier.leading_final], combine)
 }
 
 pub spec fn without<T: Owned + Copy>(entries: [Entry<T>], key: WriterKey) -> [Entry<T>] {

@@ -18,8 +18,8 @@ pub fn Holdings.new() -> Holdings {
 }
 
 pub fn Holdings.push_back(edit self, key: WriterKey, position: Int) {
-  proved require @ends_before(key, position)
-  claim @has(key, position) and @has_same_others(old self, key, position)
+  proved require @holds_nothing_from(key, position)
+  claim @holds(key, position) and @has_same_others(old self, key, position)
   claim every writer: Writer {
     @knows(writer) == (writer == key.writer or (old self).knows(writer))
   }
@@ -33,10 +33,10 @@ pub fn Holdings.pop_back(edit self, key: WriterKey, from: Int) -> Int? {
   claim @knows_no_more_than(old self)
   claim match result {
     some(last) => last >= from
-      and (old self).has(key, last)
-      and @ends_before(key, last)
+      and (old self).holds(key, last)
+      and @holds_nothing_from(key, last)
       and @has_same_others(old self, key, last)
-    none => identical(self, old self) and @ends_before(key, from)
+    none => identical(self, old self) and @holds_nothing_from(key, from)
   }
 
   edit own = try @by_writer.get(key.writer)
@@ -49,13 +49,13 @@ pub fn Holdings.pop_back(edit self, key: WriterKey, from: Int) -> Int? {
 
 // Removes the key's first position, unless its writer has been removed.
 pub fn Holdings.pop_front(edit self, key: WriterKey, first: ProofOnly<Int>) {
-  proved require if @knows(key.writer) { @has(key, first) }
+  proved require if @knows(key.writer) { @holds(key, first) }
   proved require every position: Int {
-    if @has(key, position) { position >= first }
+    if @holds(key, position) { position >= first }
   }
 
   claim @knows_no_more_than(old self)
-  claim not @has(key, first) and @has_same_others(old self, key, first)
+  claim not @holds(key, first) and @has_same_others(old self, key, first)
 
   edit own = @by_writer.get(key.writer) else return
   edit positions = own.by_number[key.number]
@@ -70,18 +70,18 @@ pub fn Holdings.remove_writer(edit self, writer: Writer) -> List<Int> {
 
   claim every key: WriterKey {
     every position: Int {
-      @has(key, position) == (key.writer != writer and (old self).has(key, position))
+      @holds(key, position) == (key.writer != writer and (old self).holds(key, position))
     }
   }
 
   claim every key: WriterKey {
     every position: Int {
-      if key.writer == writer and (old self).has(key, position) { result.has(position) }
+      if key.writer == writer and (old self).holds(key, position) { result.has(position) }
     }
   }
 
   claim every position in result {
-    any number: Int { (old self).has(WriterKey { writer, number }, position) }
+    any number: Int { (old self).holds(WriterKey { writer, number }, position) }
   }
 
   own = @by_writer.swap_remove(writer) else return []
@@ -101,7 +101,7 @@ pub fn Holdings.remove_writer(edit self, writer: Writer) -> List<Int> {
     }
 
     prove every position in positions.held.items() {
-      (old self).has(WriterKey { writer, number }, position)
+      (old self).holds(WriterKey { writer, number }, position)
     }
   }
 
@@ -125,7 +125,7 @@ inline fn Holdings.remove(edit self, key: WriterKey) {
 
 pub spec fn Holdings.knows(self, writer: Writer) -> Bool { @by_writer.has(writer) }
 
-pub spec fn Holdings.has(self, key: WriterKey, position: Int) -> Bool {
+pub spec fn Holdings.holds(self, key: WriterKey, position: Int) -> Bool {
   @by_writer.get(key.writer) is some(own)
     and own.by_number.get(key.number) is some(positions)
     and positions.held.items().has(position)
@@ -137,9 +137,9 @@ pub spec fn Holdings.knows_no_more_than(self, before: Holdings) -> Bool {
   }
 }
 
-spec fn Holdings.ends_before(self, key: WriterKey, end: Int) -> Bool {
+spec fn Holdings.holds_nothing_from(self, key: WriterKey, end: Int) -> Bool {
   every position: Int {
-    if @has(key, position) { position < end }
+    if @holds(key, position) { position < end }
   }
 }
 
@@ -147,7 +147,7 @@ spec fn Holdings.ends_before(self, key: WriterKey, end: Int) -> Bool {
 spec fn Holdings.has_same_others(self, before: Holdings, key: WriterKey, position: Int) -> Bool {
   every other: WriterKey {
     every at: Int {
-      (other == key and at == position) or @has(other, at) == before.has(other, at)
+      (other == key and at == position) or @holds(other, at) == before.holds(other, at)
     }
   }
 }

@@ -2,7 +2,7 @@
 // key holds a value, and the keys that hold one.
 
 import ./cells { Cell }
-import ./history { Entry, History, WriterKey, follows }
+import ./history { Entry, History, WriterKey, is_closed_from, is_settled_from }
 import ./holdings { Holdings }
 import ./places { Place }
 import ./writers { Writer, Writers }
@@ -23,7 +23,7 @@ pub type Keys<T: Owned + Copy> {
   }
   claim every key: WriterKey {
     every position: Int {
-      @holdings.has(key, position) == (@holds(key, position) and @holdings.knows(key.writer))
+      @holdings.holds(key, position) == (@holds(key, position) and @holdings.knows(key.writer))
     }
   }
 
@@ -73,7 +73,7 @@ pub fn Keys.remove_last(
   claim match result {
     some((position, cell)) => position >= from
       and (old self).history(position) is some(before)
-      and before.has(key)
+      and before.holds(key)
       and Place { cell, history: @history(position) }.is_left_of(before, key, writers, combine)
       and (cell.count > 0 or @history(position) is none)
       and @has_same_others(old self, position)
@@ -116,7 +116,7 @@ pub fn Keys.close(
 
   claim @start == old @start and @agrees_with(writers)
   claim every position: Int {
-    is_closed(@history(position), (old self).history(position), writers)
+    is_closed_from(@history(position), (old self).history(position), writers)
   }
 
   claim if result is some(furthest) {
@@ -133,7 +133,10 @@ pub fn Keys.close(
 
   held = @holdings.remove_writer(writer)
   for index, position in held {
-    invariant every at: Int { is_closed(@history(at), (old self).history(at), writers) }
+    invariant every at: Int {
+      is_closed_from(@history(at), (old self).history(at), writers)
+    }
+
     invariant every at, history in @histories {
       history.leads_with_final(writers)
         and (if history.is_worth_settling() { @unsettled.has(at) })
@@ -160,7 +163,7 @@ pub fn Keys.settle(edit self, writers: ProofOnly<Writers>, combine: pure fn(T, T
   proved require @agrees_with(writers)
   claim @start == old @start and @agrees_with(writers)
   claim every position: Int {
-    is_settled(@history(position), (old self).history(position), combine)
+    is_settled_from(@history(position), (old self).history(position), writers, combine)
   }
 
   claim identical(@holdings, old @holdings)
@@ -170,7 +173,10 @@ pub fn Keys.settle(edit self, writers: ProofOnly<Writers>, combine: pure fn(T, T
 
   unsettled = @unsettled.take()
   for index, position in unsettled {
-    invariant every at: Int { is_settled(@history(at), (old self).history(at), combine) }
+    invariant every at: Int {
+      is_settled_from(@history(at), (old self).history(at), writers, combine)
+    }
+
     invariant every at, history in @histories {
       (if history.is_worth_settling() { unsettled[index..].has(at) })
         and every key: WriterKey { history.count_of(key) <= 1 }
@@ -210,8 +216,8 @@ fn Keys.forget_first(edit self) {
     invariant every key: WriterKey {
       is_done = history.entries[..index].count(done => done.key == key) > 0
       every at: Int {
-        @holdings.has(key, at)
-          == ((old @holdings).has(key, at) and not (is_done and at == position))
+        @holdings.holds(key, at)
+          == ((old @holdings).holds(key, at) and not (is_done and at == position))
       }
     }
 
@@ -224,7 +230,7 @@ fn Keys.forget_first(edit self) {
 pub spec fn Keys.history(self, position: Int) -> History<T>? { @histories.get(position) }
 
 pub spec fn Keys.holds(self, key: WriterKey, position: Int) -> Bool {
-  @history(position) is some(history) and history.has(key)
+  @history(position) is some(history) and history.holds(key)
 }
 
 pub spec fn Keys.holds_nothing_from(self, key: WriterKey, from: Int) -> Bool {
@@ -265,31 +271,4 @@ pub spec fn Keys.agrees_with(self, writers: Writers) -> Bool {
     and every position: Int {
       if @history(position) is some(history) { history.agrees_with(writers) }
     }
-}
-
-// Whether a history has the same values as before, or has gone since they're all final.
-pub spec fn is_closed<T: Owned + Copy>(
-  after: History<T>?,
-  before: History<T>?,
-  writers: Writers,
-) -> Bool {
-  earlier = before else return after is none
-  match after {
-    some(now) => identical(now.settled, earlier.settled) and identical(now.entries, earlier.entries)
-    none => every entry in earlier.entries { entry.is_final(writers) }
-  }
-}
-
-// Whether a history is as it was before, or has had its leading final entries settled.
-pub spec fn is_settled<T: Owned + Copy>(
-  after: History<T>?,
-  before: History<T>?,
-  combine: fn(T, T) -> T,
-) -> Bool {
-  earlier = before else return after is none
-  now = after else return false
-  identical(now, earlier)
-    or now.leading_final == 0
-      and identical(now.entries, earlier.entries[earlier.leading_final..])
-      and follows(now.settled, earlier.settled, earlier.entries[..earlier.leading_final], combine)
 }

@@ -64,9 +64,7 @@ pub type Buffer<T: Owned + Copy> {
   // A position only keeps values apart while an open writer's key holds one of them.
   claim every position: Int {
     if history_in(@keys, position) is some(history) {
-      any entry in history.entries {
-        entry.key is some(key) and @writers.promise_of(key.writer) is not none
-      }
+      any entry in history.entries { entry.is_removable(@writers) }
     }
   }
 
@@ -219,7 +217,7 @@ pub fn Buffer.write(
   claim every position: Int {
     before = (old self).place(position)
     is_touched =
-      at <= position and (position < at + values.size or revised is some(own) and before.has(own))
+      at <= position and (position < at + values.size or revised is some(own) and before.holds(own))
     if not is_touched { @place(position).is_settled_from(before, @writers, combine) }
   }
 
@@ -474,7 +472,7 @@ pub fn Buffer.withdraw(
   claim every position: Int {
     before = (old self).place(position)
     is_touched =
-      (old self).promise_of(writer) is some(promise) and position >= promise and before.has(own)
+      (old self).promise_of(writer) is some(promise) and position >= promise and before.holds(own)
     if not is_touched { identical(@place(position), before) }
   }
 
@@ -834,7 +832,7 @@ spec fn Buffer.has_same_keyed_values(self, before: Buffer<T>) -> Bool {
   every key: WriterKey {
     every position: Int {
       if @promise_of(key.writer) is not none {
-        @place(position).has(key) == before.place(position).has(key)
+        @place(position).holds(key) == before.place(position).holds(key)
       }
     }
   }
@@ -929,12 +927,12 @@ spec fn key_at(position: Int, from: Int, key: WriterKey?) -> WriterKey? {
 
 // How many values the key holds at `from` and after.
 spec fn Buffer.count_held(self, key: WriterKey, from: Int) -> Int {
-  range_list(from, @room_before()).count(position => @place(position).has(key))
+  range_list(from, @room_before()).count(position => @place(position).holds(key))
 }
 
 proof fn counts_one_more<T: Owned + Copy>(buffer: Buffer<T>, key: WriterKey, held: Int, next: Int) {
-  require held < next <= buffer.room_before() and buffer.place(held).has(key)
-  require every position in held + 1..next { not buffer.place(position).has(key) }
+  require held < next <= buffer.room_before() and buffer.place(held).holds(key)
+  require every position in held + 1..next { not buffer.place(position).holds(key) }
   claim buffer.count_held(key, held) == 1 + buffer.count_held(key, next)
 
   decreases next - held
@@ -944,7 +942,7 @@ proof fn counts_one_more<T: Owned + Copy>(buffer: Buffer<T>, key: WriterKey, hel
 
 proof fn counts_no_more<T: Owned + Copy>(buffer: Buffer<T>, key: WriterKey, from: Int, next: Int) {
   require from <= next <= max(from, buffer.room_before())
-  require every position in from..next { not buffer.place(position).has(key) }
+  require every position in from..next { not buffer.place(position).holds(key) }
   claim buffer.count_held(key, from) == buffer.count_held(key, next)
 
   decreases next - from

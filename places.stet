@@ -2,7 +2,9 @@
 // here is compiled.
 
 import ./cells { Cell }
-import ./history { Entry, History, WriterKey, follows, is_split, without }
+import ./history {
+  Entry, History, WriterKey, follows, is_closed_from, is_settled_from, is_split, without,
+}
 import ./writers { Writer, Writers }
 
 // All that a buffer has for one position.
@@ -21,10 +23,12 @@ pub spec fn Place.leading_final(self) -> Int { @history?.leading_final else 0 }
 // Whether at least half of its entries are from the first one that can be removed on.
 pub spec fn Place.is_mostly_needed(self) -> Bool { 2 * @leading_final() <= @entries().size }
 
-pub spec fn Place.has(self, key: WriterKey) -> Bool { @history is some(known) and known.has(key) }
+pub spec fn Place.holds(self, key: WriterKey) -> Bool {
+  @history is some(known) and known.holds(key)
+}
 
 pub spec fn Place.has_any_key_of(self, writer: Writer) -> Bool {
-  any number: Int { @has(WriterKey { writer, number }) }
+  any number: Int { @holds(WriterKey { writer, number }) }
 }
 
 // Whether each of its values is under an open writer's key.
@@ -96,34 +100,18 @@ pub spec fn Place.is_left_of(
     and @leading_final() == 0
 }
 
-// Whether this is the earlier place, except that some of its first entries may have been settled.
+// Settling and closing only change a place's history.
 pub spec fn Place.is_settled_from(
   self,
   before: Place<T>,
   writers: Writers,
   combine: fn(T, T) -> T,
 ) -> Bool {
-  identical(@cell, before.cell) and @has_settled_entries_of(before, writers, combine)
+  identical(@cell, before.cell) and is_settled_from(@history, before.history, writers, combine)
 }
 
-spec fn Place.has_settled_entries_of(
-  self,
-  before: Place<T>,
-  writers: Writers,
-  combine: fn(T, T) -> T,
-) -> Bool {
-  opaque
-  is_split(before.entries(), before.settled(), @settled(), @entries(), writers, combine)
-}
-
-// Whether this is the earlier place, except that it may have dropped entries that were all final.
 pub spec fn Place.is_closed_from(self, before: Place<T>, writers: Writers) -> Bool {
-  identical(@cell, before.cell)
-    and if @history is none {
-      every entry in before.entries() { entry.is_final(writers) }
-    } else {
-      identical(@settled(), before.settled()) and identical(@entries(), before.entries())
-    }
+  identical(@cell, before.cell) and is_closed_from(@history, before.history, writers)
 }
 
 // Whether this is the earlier place with exactly one more entry.
@@ -145,7 +133,7 @@ pub spec fn Place.has_removed(
   writers: Writers,
   combine: fn(T, T) -> T,
 ) -> Bool {
-  if before.history is some(known) and known.has(key) {
+  if before.history is some(known) and known.holds(key) {
     @is_left_of(known, key, writers, combine)
   } else {
     identical(self, before)
@@ -255,7 +243,7 @@ proof fn removing_filters_the_log<T: Owned + Copy>(
   prove identical(log, settled + before.entries())
   filter_all(settled, entry => entry.key != key)
 
-  if before.has(key) {
+  if before.holds(key) {
     now_settled = kept[..kept.size - after.entries().size]
     runs_join(Cell.hole(), before.settled(), after.settled(), settled, now_settled, combine)
   }
@@ -298,7 +286,7 @@ pub proof fn others_stay_removable<T: Owned + Copy>(
 
   prove every entry in before.entries() { entry.is_removable(writers) } by {
     if entry.key is some(key) {
-      prove before.has(WriterKey { writer: key.writer, number: key.number })
+      prove before.holds(WriterKey { writer: key.writer, number: key.number })
     }
   }
 }
