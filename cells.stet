@@ -21,6 +21,13 @@ pub fn Cell.add(edit self, value: T, weight: F64, combine: pure fn(T, T) -> T) {
   @count = one_more(@count)
 }
 
+// The claims are written in terms of these definitions, which are never compiled.
+
+// A position that has no cell is a hole.
+pub spec fn cell_at<T: Owned + Copy>(cells: Deque<Cell<T>>, index: Int) -> Cell<T> {
+  if 0 <= index < cells.size { cells[index] } else { Cell.hole() }
+}
+
 pub spec fn Cell.is_hole(self) -> Bool {
   @value is none and identical(@weight, Total.new()) and @count == 0
 }

@@ -1,7 +1,8 @@
 // Keeps track of what each key holds. It only has the unreleased positions where an open writer's
 // key holds a value, and the keys that hold one.
 
-import ./cells { Cell }
+import ./blocks { Block }
+import ./cells { Cell, cell_at }
 import ./history { Entry, History, WriterKey, is_closed_from, is_settled_from }
 import ./holdings { Holdings }
 import ./places { Place }
@@ -34,8 +35,32 @@ pub fn Keys.new(start: Int) -> Keys<T> {
   Keys { start, histories: Map(), holdings: Holdings.new(), unsettled: [] }
 }
 
+// Takes note of a block that's about to be added to the cells, which begin at `start` too. It's a
+// pass of its own, so that a program with no keys pays nothing for each value.
+pub fn Keys.record_block(
+  edit self,
+  block: Block<T>,
+  cells: Deque<Cell<T>>,
+  writers: ProofOnly<Writers>,
+) {
+  proved require @start <= block.at and @agrees_with(writers)
+  proved require if block.key is some(key) {
+    @holds_nothing_from(key, block.at) and writers.promise_of(key.writer) is not none
+  }
+
+  claim @start == old @start and @agrees_with(writers)
+  claim @has_recorded(old self, block, block.values.size, cells)
+
+  for index, value in block.values {
+    invariant @has_recorded(old self, block, index, cells)
+
+    entry = Entry { key: block.key, value, weight: block.weights.at(index) }
+    @record(block.at + index, cells[block.at - @start + index], entry, writers)
+  }
+}
+
 // Takes note of a value that's about to be added to `cell`.
-pub fn Keys.record(
+fn Keys.record(
   edit self,
   position: Int,
   cell: Cell<T>,
@@ -236,6 +261,28 @@ pub spec fn Keys.holds(self, key: WriterKey, position: Int) -> Bool {
 pub spec fn Keys.holds_nothing_from(self, key: WriterKey, from: Int) -> Bool {
   every position: Int {
     if position >= from { not @holds(key, position) }
+  }
+}
+
+// Whether it has taken note of the block's first `count` values, and all else is as it was before.
+spec fn Keys.has_recorded(
+  self,
+  before: Keys<T>,
+  block: Block<T>,
+  count: Int,
+  cells: Deque<Cell<T>>,
+) -> Bool {
+  every position: Int {
+    earlier = Place {
+      cell: cell_at(cells, position - before.start),
+      history: before.history(position),
+    }
+
+    if position < block.at + count and block.entry_at(position) is some(entry) {
+      earlier.is_noted_in(@history(position), entry)
+    } else {
+      identical(@history(position), earlier.history)
+    }
   }
 }
 

@@ -4,7 +4,8 @@
 pub module
 
 import clock { random_id }
-import ./cells { Cell }
+import ./blocks { Block }
+import ./cells { Cell, cell_at }
 import ./history { Entry, History, WriterKey }
 import ./keys { Keys }
 import ./places { Place, all_stay_removable, others_stay_removable, steps_make_an_edit }
@@ -13,8 +14,9 @@ import ./writers { Writers }
 
 pub type Writer = writers.Writer
 
-// A block's weights, which may be any finite numbers. They're added up, and don't scale the values.
-pub type Weights = uniform(F64) | per_value([F64])
+// A block's weights are `:uniform(weight)` or `:per_value(weights)`, and may be any finite numbers.
+// They're added up, and don't scale the values.
+pub type Weights = blocks.Weights
 
 // Why a call was refused. A refused call changes nothing.
 pub type Refusal =
@@ -180,6 +182,8 @@ pub fn Buffer.write(
   weights: Weights = :uniform(1.0),
   key: Int? = none,
 ) fails Refusal {
+  spec revised = if key is some(number) { some(WriterKey { writer, number }) } else { none }
+  spec given = Block { at, values, weights, key: revised }
   spec is_allowed = (old self).promise_of(writer) is some(promise)
     and (key is none or promise <= at)
     and every index in 0..values.size {
@@ -202,7 +206,7 @@ pub fn Buffer.write(
   claim identical(self, Buffer { ..old self, end: @end, cells: @cells, keys: @keys })
   claim if succeeds and key is none {
     every position: Int {
-      if entry_at(position, at, values, weights, none) is some(entry) {
+      if given.entry_at(position) is some(entry) {
         @cell(position).has_added((old self).cell(position), entry.value, entry.weight, combine)
       } else {
         identical(@cell(position), (old self).cell(position))
@@ -213,7 +217,6 @@ pub fn Buffer.write(
   claim if key is none { @has_same_keyed_values(old self) }
 
   // Outside the block, it only touches what this writer's key holds from `at` on.
-  spec revised = if key is some(number) { some(WriterKey { writer, number }) } else { none }
   claim every position: Int {
     before = (old self).place(position)
     is_touched =
@@ -232,7 +235,7 @@ pub fn Buffer.write(
       @place(position).is_edit_of(
         (old self).place(position),
         key_at(position, at, revised),
-        entry_at(position, at, values, weights, revised),
+        given.entry_at(position),
         @writers,
         combine,
       )
@@ -240,7 +243,7 @@ pub fn Buffer.write(
   }
 
   if @refusal(writer, at, values.size, key) is some(reason) { fail reason }
-  if weights.refusal(values.size) is some(reason) { fail reason }
+  if weights_refusal(weights, values.size) is some(reason) { fail reason }
   @settle(combine)
   spec settled = self
   writer_key = key.map(number => WriterKey { writer, number })
@@ -254,10 +257,12 @@ pub fn Buffer.write(
     }
   }
 
-  if not values.is_empty() { @add(at, values, weights, writer_key, combine) }
+  if not values.is_empty() {
+    @add(Block { at, values, weights, key: writer_key }, combine)
+  }
 
   prove every position: Int {
-    if entry_at(position, at, values, weights, revised) is some(entry) {
+    if given.entry_at(position) is some(entry) {
       @place(position).has_added(between.place(position), entry, combine)
     } else {
       identical(@place(position), between.place(position))
@@ -268,7 +273,7 @@ pub fn Buffer.write(
     @place(position).is_edit_of(
       (old self).place(position),
       key_at(position, at, revised),
-      entry_at(position, at, values, weights, revised),
+      given.entry_at(position),
       @writers,
       combine,
     )
@@ -279,7 +284,7 @@ pub fn Buffer.write(
       between.place(position),
       @place(position),
       key_at(position, at, revised),
-      entry_at(position, at, values, weights, revised),
+      given.entry_at(position),
       @writers,
       combine,
     )
@@ -311,39 +316,23 @@ inline fn Buffer.settle(edit self, combine: pure fn(T, T) -> T) {
 }
 
 // Adds an accepted block, whose key holds nothing from `at` on.
-inline fn Buffer.add(
-  edit self,
-  at: Int,
-  values: [T],
-  weights: Weights,
-  key: WriterKey?,
-  combine: pure fn(T, T) -> T,
-) {
-  proved require @position <= at < at + values.size <= @room_before()
-  proved require can_record(@keys, @position, at, key, @writers)
+inline fn Buffer.add(edit self, block: Block<T>, combine: pure fn(T, T) -> T) {
+  proved require @position <= block.at < block.at + block.values.size <= @room_before()
+  proved require can_record(@keys, @position, block.at, block.key, @writers)
   claim identical(self, Buffer { ..old self, end: @end, cells: @cells, keys: @keys })
-  claim @end == if key is none { max(old @end, at + values.size) } else { old @end }
-  claim if key is none { @has_same_keyed_values(old self) }
+  claim @end
+    == if block.key is none { max(old @end, block.at + block.values.size) } else { old @end }
+  claim if block.key is none { @has_same_keyed_values(old self) }
   claim every position: Int {
     before = (old self).place(position)
-    match entry_at(position, at, values, weights, key) {
+    match block.entry_at(position) {
       some(entry) => @place(position).has_added(before, entry, combine)
       none => identical(@place(position), before)
     }
   }
 
-  add_block(
-    edit @cells,
-    edit @keys,
-    @position,
-    at,
-    values,
-    weights,
-    key,
-    proof_only(@writers),
-    combine,
-  )
-  if key is none { @end = max(@end, at + values.size) }
+  add_block(edit @cells, edit @keys, @position, block, proof_only(@writers), combine)
+  if block.key is none { @end = max(@end, block.at + block.values.size) }
 }
 
 // Adds an accepted block to the cells, which begin at `start`.
@@ -351,45 +340,41 @@ inline fn add_block<T: Owned + Copy>(
   edit cells: Deque<Cell<T>>,
   edit keys: Box<Keys<T>>?,
   start: Int,
-  at: Int,
-  values: [T],
-  weights: Weights,
-  key: WriterKey?,
+  block: Block<T>,
   writers: ProofOnly<Writers>,
   combine: pure fn(T, T) -> T,
 ) {
-  require start <= at
-  proved require can_record(keys, start, at, key, writers)
-  claim cells.size == max(old cells.size, at - start + values.size)
+  require start <= block.at
+  proved require can_record(keys, start, block.at, block.key, writers)
+  claim cells.size == max(old cells.size, block.at - start + block.values.size)
   claim if keys is some(known) { known.start == start and known.agrees_with(writers) }
   claim every position: Int {
     before = place_in(old cells, old keys, start, position)
     after = place_in(cells, keys, start, position)
-    match entry_at(position, at, values, weights, key) {
+    match block.entry_at(position) {
       some(entry) => after.has_added(before, entry, combine) and after.cell.count > 0
       none => identical(after, before)
     }
   }
 
-  offset = at - start
-  while cells.size < offset + values.size {
-    invariant old cells.size <= cells.size <= max(old cells.size, offset + values.size)
+  offset = block.at - start
+  while cells.size < offset + block.values.size {
+    invariant old cells.size <= cells.size <= max(old cells.size, offset + block.values.size)
 
     cells.push_back(Cell.hole())
   }
 
-  if key is not none or keys is not none {
-    record_block(edit keys, start, cells, at, values, weights, key, writers)
-  }
+  if block.key is not none and keys is none { keys = Box.of(Keys.new(start)) }
+  if edit keys is some(known) { known.record_block(block, cells, writers) }
 
   spec grown = cells.size
-  for index, value in values {
+  for index, value in block.values {
     invariant every slot in 0..grown {
       if offset <= slot < offset + index {
         cells[slot].has_added(
           cell_at(old cells, slot),
-          values[slot - offset],
-          weights.of(slot - offset),
+          block.values[slot - offset],
+          block.weights.of(slot - offset),
           combine,
         )
       } else {
@@ -397,52 +382,7 @@ inline fn add_block<T: Owned + Copy>(
       }
     }
 
-    cells[offset + index].add(value, weights.at(index), combine)
-  }
-}
-
-// Tells `keys` of a block that's about to be added to the cells, which begin at `start`. It's a
-// pass of its own, so that a program with no keys pays nothing for each value.
-fn record_block<T: Owned + Copy>(
-  edit keys: Box<Keys<T>>?,
-  start: Int,
-  cells: Deque<Cell<T>>,
-  at: Int,
-  values: [T],
-  weights: Weights,
-  key: WriterKey?,
-  writers: ProofOnly<Writers>,
-) {
-  proved require start <= at and can_record(keys, start, at, key, writers)
-  claim keys is some(known) and known.start == start and known.agrees_with(writers)
-  claim every position: Int {
-    if entry_at(position, at, values, weights, key) is some(entry) {
-      Place {
-        cell: cell_at(cells, position - start),
-        history: history_in(old keys, position),
-      }.is_noted_in(history_in(keys, position), entry)
-    } else {
-      identical(history_in(keys, position), history_in(old keys, position))
-    }
-  }
-
-  if keys is none { keys = Box.of(Keys.new(start)) }
-  edit known = keys else panic("they were just made")
-  for index, value in values {
-    // The positions so far have taken note of their entries, and the others are as they were.
-    invariant every position: Int {
-      if position < at + index and entry_at(position, at, values, weights, key) is some(entry) {
-        Place {
-          cell: cell_at(cells, position - start),
-          history: history_in(old keys, position),
-        }.is_noted_in(known.history(position), entry)
-      } else {
-        identical(known.history(position), history_in(old keys, position))
-      }
-    }
-
-    entry = Entry { key, value, weight: weights.at(index) }
-    known.record(at + index, cells[at - start + index], entry, writers)
+    cells[offset + index].add(value, block.weights.at(index), combine)
   }
 }
 
@@ -585,23 +525,14 @@ fn Buffer.refusal(self, writer: Writer, at: Int, size: Size, key: Int?) -> Refus
   none
 }
 
-fn Weights.refusal(self, size: Size) -> Refusal? {
-  is_finite = match self {
+fn weights_refusal(weights: Weights, size: Size) -> Refusal? {
+  is_finite = match weights {
     :uniform(weight) => weight.is_finite()
-    :per_value(weights) if weights.size != size => return :wrong_weight_count
-    :per_value(weights) => weights.all(weight => weight.is_finite())
+    :per_value(list) if list.size != size => return :wrong_weight_count
+    :per_value(list) => list.all(weight => weight.is_finite())
   }
 
   if is_finite { none } else { :weight_not_finite }
-}
-
-fn Weights.at(self, index: Int) -> F64 {
-  claim identical(result, @of(index))
-
-  match self {
-    :uniform(weight) => weight
-    :per_value(weights) => weights[index]
-  }
 }
 
 // Promises that the writer will write nothing more before `position`. A promise can be repeated,
@@ -950,26 +881,7 @@ proof fn counts_no_more<T: Owned + Copy>(buffer: Buffer<T>, key: WriterKey, from
   if next > from { counts_no_more(buffer, key, from, next - 1) }
 }
 
-// What a block has for this position.
-internal spec fn entry_at<T: Owned + Copy>(
-  position: Int,
-  at: Int,
-  values: [T],
-  weights: Weights,
-  key: WriterKey?,
-) -> Entry<T>? {
-  if at <= position < at + values.size {
-    Entry { key, value: values[position - at], weight: weights.of(position - at) }
-  } else {
-    none
-  }
-}
-
 spec fn Released.cell(self, position: Int) -> Cell<T> { cell_at(@cells, position - @start) }
-
-spec fn cell_at<T: Owned + Copy>(cells: Deque<Cell<T>>, index: Int) -> Cell<T> {
-  if 0 <= index < cells.size { cells[index] } else { Cell.hole() }
-}
 
 spec fn Output.shows(self, cell: Cell<T>) -> Bool {
   identical(@value, cell.value)
@@ -992,19 +904,4 @@ spec fn Buffer.first_fault(
   if size > 0 and at + size > @room_before() { return :over_capacity(@room_before()) }
   if weights is :per_value(list) and list.size != size { return :wrong_weight_count }
   :weight_not_finite
-}
-
-// The weight that goes with the block's value at this index.
-spec fn Weights.of(self, index: Int) -> F64 {
-  match self {
-    :uniform(weight) => weight
-    :per_value(weights) => weights.get(index) else 0.0
-  }
-}
-
-spec fn Weights.suit(self, size: Int) -> Bool {
-  match self {
-    :uniform(weight) => weight.is_finite()
-    :per_value(weights) => weights.size == size and every weight in weights { weight.is_finite() }
-  }
 }

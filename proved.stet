@@ -1,8 +1,9 @@
 // This file is only here for its proofs, and the package's users can't import it.
 import sorted
+import ./blocks
 import ./cells { Cell }
 import ./counts
-import ./overlap { Buffer, Refusal, Released, Weights, Writer, entry_at, log_is_kept }
+import ./overlap { Buffer, Refusal, Released, Weights, Writer, log_is_kept }
 import ./history { Entry }
 import ./places { edited }
 
@@ -52,7 +53,11 @@ fn offer(edit buffer: Buffer<Int>, block: Block, combiner: Combiner) -> Refusal?
 
 // What the block adds at a position, given its answer.
 spec fn Block.adds(self, position: Int, refusal: Refusal?) -> Entry<Int>? {
-  if refusal is none { entry_at(position, @at, @values, @weights, none) } else { none }
+  if refusal is none {
+    blocks.Block { at: @at, values: @values, weights: @weights, key: none }.entry_at(position)
+  } else {
+    none
+  }
 }
 
 spec fn stands_for(
