@@ -8,7 +8,7 @@ import ./blocks { Block }
 import ./cells { Cell, cell_at }
 import ./history { Entry, History, WriterKey }
 import ./keys { Keys }
-import ./places { Place, all_stay_removable, others_stay_removable, steps_make_an_edit }
+import ./places { Place, others_stay_removable, steps_make_an_edit }
 import ./total { Total }
 import ./writers { Writers }
 
@@ -300,19 +300,6 @@ inline fn Buffer.settle(edit self, combine: pure fn(T, T) -> T) {
   }
 
   if edit @keys is some(known) { known.settle(proof_only(@writers), combine) }
-  prove every position: Int {
-    if position >= @end {
-      place_in(@cells, @keys, @position, position).is_all_removable(@writers)
-    }
-  } by {
-    all_stay_removable(
-      (old self).place(position),
-      place_in(@cells, @keys, @position, position),
-      none,
-      @writers,
-      combine,
-    )
-  }
 }
 
 // Adds an accepted block, whose key holds nothing from `at` on.
@@ -500,19 +487,6 @@ fn Buffer.remove(edit self, key: WriterKey, from: Int, combine: pure fn(T, T) ->
   }
 
   proof counts_no_more(old self, key, from, done)
-  prove every position: Int {
-    if position >= @end {
-      place_in(@cells, @keys, @position, position).is_all_removable(@writers)
-    }
-  } by {
-    all_stay_removable(
-      (old self).place(position),
-      place_in(@cells, @keys, @position, position),
-      key,
-      @writers,
-      combine,
-    )
-  }
 
   removed
 }

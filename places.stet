@@ -107,6 +107,9 @@ pub spec fn Place.is_settled_from(
   writers: Writers,
   combine: fn(T, T) -> T,
 ) -> Bool {
+  // Only final values are settled, so where there are none, it makes none.
+  claim if result and before.is_all_removable(writers) { @is_all_removable(writers) }
+
   identical(@cell, before.cell) and is_settled_from(@history, before.history, writers, combine)
 }
 
@@ -133,6 +136,11 @@ pub spec fn Place.has_removed(
   writers: Writers,
   combine: fn(T, T) -> T,
 ) -> Bool {
+  claim if result and before.is_all_removable(writers) { @is_all_removable(writers) } by {
+    kept = without(before.entries(), key)
+    prove every entry in kept { entry.is_removable(writers) }
+  }
+
   if before.history is some(known) and known.holds(key) {
     @is_left_of(known, key, writers, combine)
   } else {
@@ -247,28 +255,6 @@ proof fn removing_filters_the_log<T: Owned + Copy>(
     now_settled = kept[..kept.size - after.entries().size]
     runs_join(Cell.hole(), before.settled(), after.settled(), settled, now_settled, combine)
   }
-}
-
-// Only final values are settled, so where there are none, a removal or a settling makes none.
-pub proof fn all_stay_removable<T: Owned + Copy>(
-  before: Place<T>,
-  after: Place<T>,
-  removed: WriterKey?,
-  writers: Writers,
-  combine: fn(T, T) -> T,
-) {
-  require before.is_all_removable(writers)
-  require identical(after, before) or match removed {
-    some(key) => after.has_removed(before, key, writers, combine)
-    none => after.is_settled_from(before, writers, combine)
-  }
-
-  claim after.is_all_removable(writers)
-
-  if identical(after, before) { return }
-  kept = edited(before.entries(), removed, none)
-  prove is_split(kept, before.settled(), after.settled(), after.entries(), writers, combine)
-  prove every entry in kept { entry.is_removable(writers) }
 }
 
 // A close only makes its own writer's values final.
