@@ -131,14 +131,7 @@ pub fn Keys.close(
   writers: Writers,
   earlier: ProofOnly<Writers>,
 ) -> Int? {
-  proved require earlier.promise_of(writer) is not none
-  proved require @agrees_with(earlier)
-    and writers.has_same_others(earlier, writer)
-    and writers.has_retired(writer)
-  proved require every other: Writer {
-    if earlier.has_retired(other) { writers.has_retired(other) }
-  }
-
+  proved require @agrees_with(earlier) and writers.has_just_closed(writer, earlier)
   claim @start == old @start and @agrees_with(writers)
   claim every position: Int {
     is_closed_from(@history(position), (old self).history(position), writers)

@@ -6,9 +6,9 @@ pub module
 import clock { random_id }
 import ./blocks { Block }
 import ./cells { Cell, cell_at }
-import ./history { Entry, History, WriterKey }
-import ./keys { Keys }
-import ./places { Place, others_stay_removable, steps_make_an_edit }
+import ./history { Entry, WriterKey }
+import ./places { Place, steps_make_an_edit }
+import ./store { Store }
 import ./total { Total }
 import ./writers { Writers }
 
@@ -53,33 +53,21 @@ pub type Buffer<T: Owned + Copy> {
   // writer closes.
   end: Int,
   writers: Writers,
-  // The first cell is for `position`. They only reach as far as something has been written, and
-  // stay when it's removed, so that writing there again needn't make them again.
-  cells: Deque<Cell<T>>,
-  // This is none until a key is used, so that other programs' buffers stay small and quick to make.
-  keys: Box<Keys<T>>?,
+  store: Store<T>,
 }
-  claim @cells.size <= @capacity and @position + @cells.size <= Int.max_value()
-  claim @position <= @end and if @keys is some(known) { known.start == @position }
-  claim if @keys is some(known) { known.agrees_with(@writers) }
+  claim @store.start == @position <= @end and @store.cells.size <= @capacity
+  claim @store.agrees_with(@writers)
 
   // A position only keeps values apart while an open writer's key holds one of them.
   claim every position: Int {
-    if history_in(@keys, position) is some(history) {
+    if @store.place(position).history is some(history) {
       any entry in history.entries { entry.is_removable(@writers) }
     }
   }
 
   // All that's past the end of the stream is under the keys of open writers.
   claim every position: Int {
-    if position >= @end {
-      place_in(@cells, @keys, @position, position).is_all_removable(@writers)
-    }
-  }
-
-  // Nothing is remembered of a position that's released, or that has no value left.
-  claim every position: Int {
-    if history_in(@keys, position) is not none { cell_at(@cells, position - @position).count > 0 }
+    if position >= @end { @store.place(position).is_all_removable(@writers) }
   }
 
   // No open writer can change a position that has been released.
@@ -136,14 +124,7 @@ pub fn Buffer.new(capacity: Size, start: Int = 0) -> Buffer<T> {
     result.cell(position).is_hole() and result.place(position).history is none
   }
 
-  Buffer {
-    capacity,
-    position: start,
-    end: start,
-    writers: Writers.new(),
-    cells: Deque(),
-    keys: none,
-  }
+  Buffer { capacity, position: start, end: start, writers: Writers.new(), store: Store.new(start) }
 }
 
 // Opens a writer that promises to write nothing before `from`. It only works with this buffer, and
@@ -203,7 +184,7 @@ pub fn Buffer.write(
       old @end
     }
 
-  claim identical(self, Buffer { ..old self, end: @end, cells: @cells, keys: @keys })
+  claim identical(self, Buffer { ..old self, end: @end, store: @store })
   claim if succeeds and key is none {
     every position: Int {
       if given.entry_at(position) is some(entry) {
@@ -214,7 +195,7 @@ pub fn Buffer.write(
     }
   }
 
-  claim if key is none { @has_same_keyed_values(old self) }
+  claim if key is none { @store.has_same_keyed_values(old @store, @writers) }
 
   // Outside the block, it only touches what this writer's key holds from `at` on.
   claim every position: Int {
@@ -244,11 +225,11 @@ pub fn Buffer.write(
 
   if @refusal(writer, at, values.size, key) is some(reason) { fail reason }
   if weights_refusal(weights, values.size) is some(reason) { fail reason }
-  @settle(combine)
-  spec settled = self
+  @store.settle(proof_only(@writers), combine)
+  spec settled = @store
   writer_key = key.map(number => WriterKey { writer, number })
-  if writer_key is some(own) { _ = @remove(own, at, combine) }
-  spec between = self
+  if writer_key is some(own) { _ = @store.remove(own, at, @writers, combine) }
+  spec between = @store
   prove every position: Int {
     if key_at(position, at, revised) is some(own) {
       between.place(position).has_removed(settled.place(position), own, @writers, combine)
@@ -258,7 +239,8 @@ pub fn Buffer.write(
   }
 
   if not values.is_empty() {
-    @add(Block { at, values, weights, key: writer_key }, combine)
+    @store.add(Block { at, values, weights, key: writer_key }, proof_only(@writers), combine)
+    if key is none { @end = max(@end, at + values.size) }
   }
 
   prove every position: Int {
@@ -291,88 +273,6 @@ pub fn Buffer.write(
   }
 }
 
-// Settles what closes have left, now that there's a combiner.
-inline fn Buffer.settle(edit self, combine: pure fn(T, T) -> T) {
-  claim identical(self, Buffer { ..old self, keys: @keys }) and @has_same_keyed_values(old self)
-  claim every position: Int {
-    @place(position).is_settled_from((old self).place(position), @writers, combine)
-      and @place(position).is_mostly_needed()
-  }
-
-  if edit @keys is some(known) { known.settle(proof_only(@writers), combine) }
-}
-
-// Adds an accepted block, whose key holds nothing from `at` on.
-inline fn Buffer.add(edit self, block: Block<T>, combine: pure fn(T, T) -> T) {
-  proved require @position <= block.at < block.at + block.values.size <= @room_before()
-  proved require can_record(@keys, @position, block.at, block.key, @writers)
-  claim identical(self, Buffer { ..old self, end: @end, cells: @cells, keys: @keys })
-  claim @end
-    == if block.key is none { max(old @end, block.at + block.values.size) } else { old @end }
-  claim if block.key is none { @has_same_keyed_values(old self) }
-  claim every position: Int {
-    before = (old self).place(position)
-    match block.entry_at(position) {
-      some(entry) => @place(position).has_added(before, entry, combine)
-      none => identical(@place(position), before)
-    }
-  }
-
-  add_block(edit @cells, edit @keys, @position, block, proof_only(@writers), combine)
-  if block.key is none { @end = max(@end, block.at + block.values.size) }
-}
-
-// Adds an accepted block to the cells, which begin at `start`.
-inline fn add_block<T: Owned + Copy>(
-  edit cells: Deque<Cell<T>>,
-  edit keys: Box<Keys<T>>?,
-  start: Int,
-  block: Block<T>,
-  writers: ProofOnly<Writers>,
-  combine: pure fn(T, T) -> T,
-) {
-  require start <= block.at
-  proved require can_record(keys, start, block.at, block.key, writers)
-  claim cells.size == max(old cells.size, block.at - start + block.values.size)
-  claim if keys is some(known) { known.start == start and known.agrees_with(writers) }
-  claim every position: Int {
-    before = place_in(old cells, old keys, start, position)
-    after = place_in(cells, keys, start, position)
-    match block.entry_at(position) {
-      some(entry) => after.has_added(before, entry, combine) and after.cell.count > 0
-      none => identical(after, before)
-    }
-  }
-
-  offset = block.at - start
-  while cells.size < offset + block.values.size {
-    invariant old cells.size <= cells.size <= max(old cells.size, offset + block.values.size)
-
-    cells.push_back(Cell.hole())
-  }
-
-  if block.key is not none and keys is none { keys = Box.of(Keys.new(start)) }
-  if edit keys is some(known) { known.record_block(block, cells, writers) }
-
-  spec grown = cells.size
-  for index, value in block.values {
-    invariant every slot in 0..grown {
-      if offset <= slot < offset + index {
-        cells[slot].has_added(
-          cell_at(old cells, slot),
-          block.values[slot - offset],
-          block.weights.of(slot - offset),
-          combine,
-        )
-      } else {
-        identical(cells[slot], cell_at(old cells, slot))
-      }
-    }
-
-    cells[offset + index].add(value, block.weights.at(index), combine)
-  }
-}
-
 // Removes all that the writer's key holds at `from` and after, and returns how many values went.
 // `from` is the writer's promise by default. Pass the same `combine` as to `write`.
 pub fn Buffer.withdraw(
@@ -392,7 +292,7 @@ pub fn Buffer.withdraw(
   }
 
   claim if fails { identical(self, old self) }
-  claim identical(self, Buffer { ..old self, cells: @cells, keys: @keys })
+  claim identical(self, Buffer { ..old self, store: @store })
 
   // It only touches what this writer's key holds, and nothing before the writer's promise.
   spec own = WriterKey { writer, number: key }
@@ -404,7 +304,7 @@ pub fn Buffer.withdraw(
   }
 
   claim if succeeds and (old self).promise_of(writer) is some(promise) {
-    result == (old self).count_held(own, from else promise)
+    result == (old @store).count_held(own, from else promise)
   }
 
   // Each position is as if the values that it removes had never been written.
@@ -423,7 +323,7 @@ pub fn Buffer.withdraw(
   promise = @promise_of(writer) else fail :closed_writer
   first = from else promise
   if first < promise { fail :broken_promise(promise) }
-  removed = @remove(WriterKey { writer, number: key }, first, combine)
+  removed = @store.remove(WriterKey { writer, number: key }, first, @writers, combine)
   prove every position: Int {
     @place(position)
       .is_edit_of((old self).place(position), key_at(position, first, own), none, @writers, combine)
@@ -439,54 +339,6 @@ pub fn Buffer.withdraw(
       combine,
     )
   }
-
-  removed
-}
-
-fn Buffer.remove(edit self, key: WriterKey, from: Int, combine: pure fn(T, T) -> T) -> Size {
-  proved require @promise_of(key.writer) is not none
-  claim identical(self, Buffer { ..old self, cells: @cells, keys: @keys })
-  claim holds_nothing_from(@keys, key, from) and result == (old self).count_held(key, from)
-  claim every position: Int {
-    if position >= from {
-      @place(position).has_removed((old self).place(position), key, @writers, combine)
-    } else {
-      identical(@place(position), (old self).place(position))
-    }
-  }
-
-  claim every position: Int {
-    if (old self).place(position).is_mostly_needed() { @place(position).is_mostly_needed() }
-  }
-
-  edit keys = @keys else return 0
-  var removed: Size = 0
-  spec var done = max(from, (old self).room_before())
-  while keys.remove_last(key, from, @writers, combine) is some((position, remains)) {
-    invariant @cells.size == (old @cells).size
-      and from <= done <= max(from, (old self).room_before())
-      and @position <= done
-      and removed <= @capacity
-    invariant keys.holds_nothing_from(key, done) and removed == (old self).count_held(key, done)
-    invariant every other: Int {
-      now = Place { cell: cell_at(@cells, other - @position), history: keys.history(other) }
-      (now.history is none or now.cell.count > 0)
-        and if other >= done {
-          now.has_removed((old self).place(other), key, @writers, combine)
-        } else {
-          identical(now, (old self).place(other))
-        }
-    }
-
-    decreases @capacity - removed
-
-    proof counts_one_more(old self, key, position, done)
-    @cells[position - @position] = remains
-    removed += 1
-    spec done = position
-  }
-
-  proof counts_no_more(old self, key, from, done)
 
   removed
 }
@@ -540,7 +392,8 @@ pub fn Buffer.close(edit self, writer: Writer) {
   }
 
   claim @promise_of(writer) is none and @writers.has_same_others(old @writers, writer)
-  claim identical(self, Buffer { ..old self, writers: @writers, end: @end, keys: @keys })
+  claim identical(self, Buffer { ..old self, writers: @writers, end: @end, store: @store })
+  claim identical(@store.cells, old @store.cells)
   claim every position: Int {
     @place(position).is_closed_from((old self).place(position), @writers)
   }
@@ -555,25 +408,10 @@ pub fn Buffer.close(edit self, writer: Writer) {
   if @promise_of(writer) is none { return }
   spec earlier = @writers
   @writers.close(writer)
-  edit keys = @keys else return
 
   // Nobody can remove the writer's keyed values any more, so they now lengthen the stream.
-  if keys.close(writer, @writers, proof_only(earlier)) is some(furthest) {
+  if @store.close(writer, @writers, proof_only(earlier)) is some(furthest) {
     @end = max(@end, furthest + 1)
-  }
-
-  prove every position: Int {
-    if position >= @end {
-      place_in(@cells, @keys, @position, position).is_all_removable(@writers)
-    }
-  } by {
-    others_stay_removable(
-      (old self).place(position),
-      place_in(@cells, @keys, @position, position),
-      writer,
-      earlier,
-      @writers,
-    )
   }
 }
 
@@ -591,7 +429,7 @@ pub fn Buffer.release(edit self, limit: Size? = none) -> Released<T> {
     if (old self).promise_of(writer) is some(promise) { result.end <= promise }
   }
 
-  claim identical(self, Buffer { ..old self, position: @position, cells: @cells, keys: @keys })
+  claim identical(self, Buffer { ..old self, position: @position, store: @store })
 
   // What was written at a position either goes out with it, or stays as it was.
   claim every position: Int {
@@ -606,7 +444,7 @@ pub fn Buffer.release(edit self, limit: Size? = none) -> Released<T> {
   var end = @finished_before()
   if limit is some(most) and i128(@position) + most < end { end = @position + most }
   start = replace(edit @position, end)
-  take_before(edit @cells, edit @keys, start, end)
+  Released { start, end, cells: @store.take_before(end) }
 }
 
 // Takes out every position before `position`, even past the capacity or the end of the stream,
@@ -625,14 +463,7 @@ pub fn Buffer.release_before(edit self, position: Int) -> Released<T> {
   }
 
   claim @end == max(old @end, result.end)
-  claim identical(self, Buffer {
-    ..old self,
-    position: @position,
-    end: @end,
-    cells: @cells,
-    keys: @keys,
-  })
-
+  claim identical(self, Buffer { ..old self, position: @position, end: @end, store: @store })
   claim if position <= old @position { identical(self, old self) }
 
   // What was written at a position either goes out with it, or stays as it was.
@@ -649,33 +480,7 @@ pub fn Buffer.release_before(edit self, position: Int) -> Released<T> {
   if @writers.earliest_promise() is some(promise) { end = min(end, promise) }
   @end = max(@end, end)
   start = replace(edit @position, end)
-  take_before(edit @cells, edit @keys, start, end)
-}
-
-// Takes the positions before `end` out of the cells, which begin at `start`.
-inline fn take_before<T: Owned + Copy>(
-  edit cells: Deque<Cell<T>>,
-  edit keys: Box<Keys<T>>?,
-  start: Int,
-  end: Int,
-) -> Released<T> {
-  require start <= end
-
-  stored = min(end, start + cells.size) - start
-  var taken = Deque<Cell<T>>()
-  taken.reserve(stored)
-  spec before = cells
-  for moved in 0..stored {
-    invariant taken.size == moved and cells.size == before.size - moved
-    invariant every index in 0..moved { identical(taken[index], before[index]) }
-    invariant every index in 0..cells.size { identical(cells[index], before[moved + index]) }
-
-    taken.push_back(cells.pop_front() else panic("the cells were counted"))
-  }
-
-  if edit keys is some(known) { known.forget_before(end) }
-
-  Released { start, end, cells: taken }
+  Released { start, end, cells: @store.take_before(end) }
 }
 
 // Returns the writer's latest promise, or none if it isn't open on this buffer.
@@ -712,9 +517,7 @@ pub fn Buffer.peek(self, position: Int) -> Output<T>? {
   }
 
   if position < @position { return none }
-  is_stored = position < @position + @cells.size
-  cell: Cell<T> = if is_stored { @cells[position - @position] } else { Cell.hole() }
-  output_of(cell, position)
+  output_of(@store.peek(position), position)
 }
 
 fn output_of<T: Owned + Copy>(take cell: Cell<T>, position: Int) -> Output<T> {
@@ -730,17 +533,6 @@ internal spec fn Buffer.has_same_extent(self, other: Buffer<T>) -> Bool {
 
 internal spec fn Buffer.has_same_cells(self, other: Buffer<T>) -> Bool {
   every position: Int { identical(@cell(position), other.cell(position)) }
-}
-
-// Whether each open writer's keys hold values at the same positions as before.
-spec fn Buffer.has_same_keyed_values(self, before: Buffer<T>) -> Bool {
-  every key: WriterKey {
-    every position: Int {
-      if @promise_of(key.writer) is not none {
-        @place(position).holds(key) == before.place(position).holds(key)
-      }
-    }
-  }
 }
 
 // Whether nothing but closes has happened to the position since the earlier buffer.
@@ -774,11 +566,9 @@ internal spec fn Released.has_same_outputs(self, other: Released<T>) -> Bool {
 // The running total of a position's weights.
 internal spec fn Buffer.total_at(self, position: Int) -> Total { @cell(position).weight }
 
-spec fn Buffer.cell(self, position: Int) -> Cell<T> { cell_at(@cells, position - @position) }
+spec fn Buffer.cell(self, position: Int) -> Cell<T> { @place(position).cell }
 
-internal spec fn Buffer.place(self, position: Int) -> Place<T> {
-  place_in(@cells, @keys, @position, position)
-}
+internal spec fn Buffer.place(self, position: Int) -> Place<T> { @store.place(position) }
 
 // Whether the position is as if just these values had been written there, in this order.
 internal spec fn Buffer.stands_for(
@@ -790,69 +580,9 @@ internal spec fn Buffer.stands_for(
   @place(position).stands_for(log, @writers, combine)
 }
 
-spec fn place_in<T: Owned + Copy>(
-  cells: Deque<Cell<T>>,
-  keys: Box<Keys<T>>?,
-  start: Int,
-  position: Int,
-) -> Place<T> {
-  Place { cell: cell_at(cells, position - start), history: history_in(keys, position) }
-}
-
-spec fn history_in<T: Owned + Copy>(keys: Box<Keys<T>>?, position: Int) -> History<T>? {
-  if keys is some(known) { known.history(position) } else { none }
-}
-
-spec fn holds_nothing_from<T: Owned + Copy>(
-  keys: Box<Keys<T>>?,
-  key: WriterKey,
-  from: Int,
-) -> Bool {
-  if keys is some(known) { known.holds_nothing_from(key, from) } else { true }
-}
-
-// Whether the keys are up to date, and ready for a block at `at` under this key or none.
-spec fn can_record<T: Owned + Copy>(
-  keys: Box<Keys<T>>?,
-  start: Int,
-  at: Int,
-  key: WriterKey?,
-  writers: Writers,
-) -> Bool {
-  (if keys is some(known) { known.start == start and known.agrees_with(writers) })
-    and if key is some(own) {
-      writers.promise_of(own.writer) is not none and holds_nothing_from(keys, own, at)
-    }
-}
-
 // The key that loses its value at this position, when it's removed from `from` on.
 spec fn key_at(position: Int, from: Int, key: WriterKey?) -> WriterKey? {
   if position >= from { key } else { none }
-}
-
-// How many values the key holds at `from` and after.
-spec fn Buffer.count_held(self, key: WriterKey, from: Int) -> Int {
-  range_list(from, @room_before()).count(position => @place(position).holds(key))
-}
-
-proof fn counts_one_more<T: Owned + Copy>(buffer: Buffer<T>, key: WriterKey, held: Int, next: Int) {
-  require held < next <= buffer.room_before() and buffer.place(held).holds(key)
-  require every position in held + 1..next { not buffer.place(position).holds(key) }
-  claim buffer.count_held(key, held) == 1 + buffer.count_held(key, next)
-
-  decreases next - held
-
-  if next > held + 1 { counts_one_more(buffer, key, held, next - 1) }
-}
-
-proof fn counts_no_more<T: Owned + Copy>(buffer: Buffer<T>, key: WriterKey, from: Int, next: Int) {
-  require from <= next <= max(from, buffer.room_before())
-  require every position in from..next { not buffer.place(position).holds(key) }
-  claim buffer.count_held(key, from) == buffer.count_held(key, next)
-
-  decreases next - from
-
-  if next > from { counts_no_more(buffer, key, from, next - 1) }
 }
 
 spec fn Released.cell(self, position: Int) -> Cell<T> { cell_at(@cells, position - @start) }

@@ -100,3 +100,13 @@ pub spec fn Writers.has_same_others(self, before: Writers, writer: Writer) -> Bo
     other == writer or @promise_of(other) == before.promise_of(other)
   }
 }
+
+// Whether the one change since before is that this writer has closed.
+pub spec fn Writers.has_just_closed(self, writer: Writer, before: Writers) -> Bool {
+  before.promise_of(writer) is not none
+    and @has_retired(writer)
+    and @has_same_others(before, writer)
+    and every other: Writer {
+      if before.has_retired(other) { @has_retired(other) }
+    }
+}
