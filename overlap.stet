@@ -7,7 +7,7 @@ import clock { random_id }
 import ./blocks { Block }
 import ./cells { Cell, cell_at }
 import ./history { Entry, WriterKey }
-import ./places { Place, steps_make_an_edit }
+import ./places { Place, is_step, key_at }
 import ./store { Store }
 import ./total { Total }
 import ./writers { Writers }
@@ -163,45 +163,36 @@ pub fn Buffer.write(
   weights: Weights = :uniform(1.0),
   key: Int? = none,
 ) fails Refusal {
-  spec revised = if key is some(number) { some(WriterKey { writer, number }) } else { none }
-  spec given = Block { at, values, weights, key: revised }
-  spec is_allowed = (old self).promise_of(writer) is some(promise)
-    and (key is none or promise <= at)
-    and every index in 0..values.size {
-      promise <= at + index < min(old @position + old @capacity, Int.max_value())
-    }
+  spec block = Block { at, values, weights, key: key_of(writer, key) }
+  claim succeeds == (old self).allows(writer, block)
+  claim if fails reason { reason == (old self).first_fault(writer, block) }
+  claim if fails { identical(self, old self) }
+  claim identical(self, Buffer { ..old self, end: @end, store: @store })
 
-  claim succeeds == (is_allowed and weights.suit(values.size))
-  claim if fails reason {
-    reason == (old self).first_fault(writer, at, values.size, weights, key)
+  spec is_for_good = key is none and values.size > 0
+  claim @end == if succeeds and is_for_good { max(old @end, at + values.size) } else { old @end }
+
+  // Each position is as if the values that it removes had never been written, and then the block's.
+  claim if succeeds {
+    every position: Int {
+      (removed, added) = (key_at(position, at, block.key), block.entry_at(position))
+      @place(position).is_edit_of((old self).place(position), removed, added, @writers, combine)
+    }
   }
 
-  claim if fails { identical(self, old self) }
-  claim @end
-    == if succeeds and values.size > 0 and key is none {
-      max(old @end, at + values.size)
-    } else {
-      old @end
-    }
-
-  claim identical(self, Buffer { ..old self, end: @end, store: @store })
+  // A block with no key adds each value and weight once, and changes no key.
+  claim if key is none { @store.has_same_keyed_values(old @store, @writers) }
   claim if succeeds and key is none {
     every position: Int {
-      if given.entry_at(position) is some(entry) {
-        @cell(position).has_added((old self).cell(position), entry.value, entry.weight, combine)
-      } else {
-        identical(@cell(position), (old self).cell(position))
-      }
+      is_step((old self).cell(position), @cell(position), block.entry_at(position), combine)
     }
   }
-
-  claim if key is none { @store.has_same_keyed_values(old @store, @writers) }
 
   // Outside the block, it only touches what this writer's key holds from `at` on.
   claim every position: Int {
     before = (old self).place(position)
-    is_touched =
-      at <= position and (position < at + values.size or revised is some(own) and before.holds(own))
+    is_touched = at <= position
+      and (position < at + values.size or block.key is some(own) and before.holds(own))
     if not is_touched { @place(position).is_settled_from(before, @writers, combine) }
   }
 
@@ -210,67 +201,15 @@ pub fn Buffer.write(
     every position: Int { @place(position).is_mostly_needed() }
   }
 
-  // Each position is as if the values that it removes had never been written.
-  claim if succeeds {
-    every position: Int {
-      @place(position).is_edit_of(
-        (old self).place(position),
-        key_at(position, at, revised),
-        given.entry_at(position),
-        @writers,
-        combine,
-      )
-    }
-  }
-
   if @refusal(writer, at, values.size, key) is some(reason) { fail reason }
   if weights_refusal(weights, values.size) is some(reason) { fail reason }
-  @store.settle(proof_only(@writers), combine)
-  spec settled = @store
+
   writer_key = key.map(number => WriterKey { writer, number })
+  @store.settle(proof_only(@writers), combine)
   if writer_key is some(own) { _ = @store.remove(own, at, @writers, combine) }
-  spec between = @store
-  prove every position: Int {
-    if key_at(position, at, revised) is some(own) {
-      between.place(position).has_removed(settled.place(position), own, @writers, combine)
-    } else {
-      identical(between.place(position), settled.place(position))
-    }
-  }
-
-  if not values.is_empty() {
-    @store.add(Block { at, values, weights, key: writer_key }, proof_only(@writers), combine)
-    if key is none { @end = max(@end, at + values.size) }
-  }
-
-  prove every position: Int {
-    if given.entry_at(position) is some(entry) {
-      @place(position).has_added(between.place(position), entry, combine)
-    } else {
-      identical(@place(position), between.place(position))
-    }
-  }
-
-  prove every position: Int {
-    @place(position).is_edit_of(
-      (old self).place(position),
-      key_at(position, at, revised),
-      given.entry_at(position),
-      @writers,
-      combine,
-    )
-  } by {
-    steps_make_an_edit(
-      (old self).place(position),
-      settled.place(position),
-      between.place(position),
-      @place(position),
-      key_at(position, at, revised),
-      given.entry_at(position),
-      @writers,
-      combine,
-    )
-  }
+  if values.is_empty() { return }
+  @store.add(Block { at, values, weights, key: writer_key }, proof_only(@writers), combine)
+  if key is none { @end = max(@end, at + values.size) }
 }
 
 // Removes all that the writer's key holds at `from` and after, and returns how many values went.
@@ -323,24 +262,7 @@ pub fn Buffer.withdraw(
   promise = @promise_of(writer) else fail :closed_writer
   first = from else promise
   if first < promise { fail :broken_promise(promise) }
-  removed = @store.remove(WriterKey { writer, number: key }, first, @writers, combine)
-  prove every position: Int {
-    @place(position)
-      .is_edit_of((old self).place(position), key_at(position, first, own), none, @writers, combine)
-  } by {
-    steps_make_an_edit(
-      (old self).place(position),
-      (old self).place(position),
-      @place(position),
-      @place(position),
-      key_at(position, first, own),
-      none,
-      @writers,
-      combine,
-    )
-  }
-
-  removed
+  @store.remove(WriterKey { writer, number: key }, first, @writers, combine)
 }
 
 fn Buffer.refusal(self, writer: Writer, at: Int, size: Size, key: Int?) -> Refusal? {
@@ -580,11 +502,6 @@ internal spec fn Buffer.stands_for(
   @place(position).stands_for(log, @writers, combine)
 }
 
-// The key that loses its value at this position, when it's removed from `from` on.
-spec fn key_at(position: Int, from: Int, key: WriterKey?) -> WriterKey? {
-  if position >= from { key } else { none }
-}
-
 spec fn Released.cell(self, position: Int) -> Cell<T> { cell_at(@cells, position - @start) }
 
 spec fn Output.shows(self, cell: Cell<T>) -> Bool {
@@ -594,18 +511,26 @@ spec fn Output.shows(self, cell: Cell<T>) -> Bool {
     and if cell.is_hole() { identical(@weight, 0.0) }
 }
 
+spec fn key_of(writer: Writer, key: Int?) -> WriterKey? {
+  if key is some(number) { WriterKey { writer, number } } else { none }
+}
+
+// Whether the block keeps every rule.
+spec fn Buffer.allows(self, writer: Writer, block: Block<T>) -> Bool {
+  @promise_of(writer) is some(promise)
+    and (block.key is none or promise <= block.at)
+    and block.weights.suit(block.values.size)
+    and every index in 0..block.values.size {
+      promise <= block.at + index < min(@position + @capacity, Int.max_value())
+    }
+}
+
 // Why a refused block is refused. If it has several faults, that's the first one here.
-spec fn Buffer.first_fault(
-  self,
-  writer: Writer,
-  at: Int,
-  size: Int,
-  weights: Weights,
-  key: Int?,
-) -> Refusal {
+spec fn Buffer.first_fault(self, writer: Writer, block: Block<T>) -> Refusal {
+  (at, size) = (block.at, block.values.size)
   promise = @promise_of(writer) else return :closed_writer
-  if (size > 0 or key is not none) and at < promise { return :broken_promise(promise) }
+  if (size > 0 or block.key is not none) and at < promise { return :broken_promise(promise) }
   if size > 0 and at + size > @room_before() { return :over_capacity(@room_before()) }
-  if weights is :per_value(list) and list.size != size { return :wrong_weight_count }
+  if block.weights is :per_value(list) and list.size != size { return :wrong_weight_count }
   :weight_not_finite
 }

@@ -67,6 +67,24 @@ pub spec fn Place.is_edit_of(
   }
 }
 
+// The key that loses its value at this position, when it's removed from `from` on.
+pub spec fn key_at(position: Int, from: Int, key: WriterKey?) -> WriterKey? {
+  if position >= from { key } else { none }
+}
+
+// Whether a cell has gained exactly this entry's value and weight, or is unchanged if there's none.
+pub spec fn is_step<T: Owned + Copy>(
+  before: Cell<T>,
+  after: Cell<T>,
+  added: Entry<T>?,
+  combine: fn(T, T) -> T,
+) -> Bool {
+  match added {
+    some(entry) => after.has_added(before, entry.value, entry.weight, combine)
+    none => identical(after, before)
+  }
+}
+
 pub spec fn edited<T: Owned + Copy>(
   log: [Entry<T>],
   removed: WriterKey?,
@@ -148,82 +166,65 @@ pub spec fn Place.has_removed(
   }
 }
 
-// Settling, removing a key's value and then adding an entry is an edit. Any step may be left out.
-pub proof fn steps_make_an_edit<T: Owned + Copy>(
+// Each of a write's three steps is an edit.
+pub proof fn settling_is_an_edit<T: Owned + Copy>(
   before: Place<T>,
-  settled: Place<T>,
-  between: Place<T>,
+  after: Place<T>,
+  writers: Writers,
+  combine: fn(T, T) -> T,
+) {
+  require after.is_settled_from(before, writers, combine)
+  claim after.is_edit_of(before, none, none, writers, combine)
+
+  prove every log: List<Entry<T>> {
+    if before.stands_for(log, writers, combine) { after.stands_for(log, writers, combine) }
+  } by {
+    if before.stands_for(log, writers, combine) {
+      settled = log[..log.size - before.entries().size]
+      now_settled = before.entries()[..before.entries().size - after.entries().size]
+      runs_join(Cell.hole(), before.settled(), after.settled(), settled, now_settled, combine)
+    }
+  }
+}
+
+pub proof fn removing_is_an_edit<T: Owned + Copy>(
+  before: Place<T>,
   after: Place<T>,
   removed: WriterKey?,
+  writers: Writers,
+  combine: fn(T, T) -> T,
+) {
+  require match removed {
+    some(key) =>
+      not writers.has_retired(key.writer) and after.has_removed(before, key, writers, combine)
+    none => identical(after, before)
+  }
+
+  claim after.is_edit_of(before, removed, none, writers, combine)
+
+  key = removed else return
+  prove every log: List<Entry<T>> {
+    if before.stands_for(log, writers, combine) {
+      after.stands_for(without(log, key), writers, combine)
+    }
+  } by {
+    removing_filters_the_log(before, after, key, log, writers, combine)
+  }
+}
+
+pub proof fn adding_is_an_edit<T: Owned + Copy>(
+  before: Place<T>,
+  after: Place<T>,
   added: Entry<T>?,
   writers: Writers,
   combine: fn(T, T) -> T,
 ) {
-  require identical(settled, before) or settled.is_settled_from(before, writers, combine)
-  require if removed is some(key) {
-    not writers.has_retired(key.writer) and between.has_removed(settled, key, writers, combine)
-  } else {
-    identical(between, settled)
+  require match added {
+    some(entry) => after.has_added(before, entry, combine)
+    none => identical(after, before)
   }
 
-  require if added is some(entry) {
-    after.has_added(between, entry, combine)
-  } else {
-    identical(after, between)
-  }
-
-  claim after.is_edit_of(before, removed, added, writers, combine)
-
-  prove every log: List<Entry<T>> {
-    if before.stands_for(log, writers, combine) {
-      after.stands_for(edited(log, removed, added), writers, combine)
-    }
-  } by {
-    // Each of the three steps has its own effect on the log.
-    settling_keeps_the_log(before, settled, log, writers, combine)
-    if removed is some(key) {
-      removing_filters_the_log(settled, between, key, log, writers, combine)
-    }
-
-    if added is some(entry) {
-      adding_extends_the_log(between, after, entry, edited(log, removed, none), writers, combine)
-    }
-  }
-}
-
-proof fn settling_keeps_the_log<T: Owned + Copy>(
-  before: Place<T>,
-  after: Place<T>,
-  log: [Entry<T>],
-  writers: Writers,
-  combine: fn(T, T) -> T,
-) {
-  claim if before.stands_for(log, writers, combine)
-      and after.is_settled_from(before, writers, combine) {
-    after.stands_for(log, writers, combine)
-  }
-
-  if not before.stands_for(log, writers, combine)
-      or not after.is_settled_from(before, writers, combine) {
-    return
-  }
-
-  settled = log[..log.size - before.entries().size]
-  now_settled = before.entries()[..before.entries().size - after.entries().size]
-  runs_join(Cell.hole(), before.settled(), after.settled(), settled, now_settled, combine)
-}
-
-proof fn adding_extends_the_log<T: Owned + Copy>(
-  before: Place<T>,
-  after: Place<T>,
-  entry: Entry<T>,
-  log: [Entry<T>],
-  writers: Writers,
-  combine: fn(T, T) -> T,
-) {
-  claim if before.stands_for(log, writers, combine) and after.has_added(before, entry, combine) {
-    after.stands_for(log + [entry], writers, combine)
-  }
+  claim after.is_edit_of(before, none, added, writers, combine)
 }
 
 proof fn removing_filters_the_log<T: Owned + Copy>(

@@ -5,7 +5,9 @@ import ./blocks { Block }
 import ./cells { Cell, cell_at }
 import ./history { History, WriterKey }
 import ./keys { Keys }
-import ./places { Place, others_stay_removable }
+import ./places {
+  Place, adding_is_an_edit, key_at, others_stay_removable, removing_is_an_edit, settling_is_an_edit,
+}
 import ./writers { Writer, Writers }
 
 pub type Store<T: Owned + Copy> {
@@ -44,6 +46,12 @@ pub inline fn Store.settle(edit self, writers: ProofOnly<Writers>, combine: pure
       and @place(position).is_mostly_needed()
   }
 
+  claim every position: Int {
+    @place(position).is_edit_of((old self).place(position), none, none, writers, combine)
+  } by {
+    settling_is_an_edit((old self).place(position), @place(position), writers, combine)
+  }
+
   if edit @keys is some(known) { known.settle(writers, combine) }
 }
 
@@ -69,6 +77,19 @@ pub inline fn Store.add(
       some(entry) => @place(position).has_added(before, entry, combine)
       none => identical(@place(position), before)
     }
+  }
+
+  claim every position: Int {
+    @place(position)
+      .is_edit_of((old self).place(position), none, block.entry_at(position), writers, combine)
+  } by {
+    adding_is_an_edit(
+      (old self).place(position),
+      @place(position),
+      block.entry_at(position),
+      writers,
+      combine,
+    )
   }
 
   offset = block.at - @start
@@ -121,6 +142,19 @@ pub fn Store.remove(
 
   claim every position: Int {
     if (old self).place(position).is_mostly_needed() { @place(position).is_mostly_needed() }
+  }
+
+  claim every position: Int {
+    @place(position)
+      .is_edit_of((old self).place(position), key_at(position, from, key), none, writers, combine)
+  } by {
+    removing_is_an_edit(
+      (old self).place(position),
+      @place(position),
+      key_at(position, from, key),
+      writers,
+      combine,
+    )
   }
 
   edit keys = @keys else return 0
