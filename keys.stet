@@ -51,11 +51,13 @@ pub fn Keys.record_block(
   claim @start == old @start and @agrees_with(writers)
   claim @has_recorded(old self, block, block.values.size, cells)
 
-  for index, value in block.values {
+  Block { at, values, weights, key } = block
+  offset = at - @start
+  for index, value in values {
     invariant @has_recorded(old self, block, index, cells)
 
-    entry = Entry { key: block.key, value, weight: block.weights.at(index) }
-    @record(block.at + index, cells[block.at - @start + index], entry, writers)
+    entry = Entry { key, value, weight: weights.at(index) }
+    @record(at + index, cells[offset + index], entry, writers)
   }
 }
 
