@@ -152,6 +152,8 @@ pub spec fn is_closed_from<T: Owned + Copy>(
   before: History<T>?,
   writers: Writers,
 ) -> Bool {
+  claim if result { keeps_removable_values(after, before, writers) }
+
   earlier = before else return after is none
   match after {
     some(now) => identical(now.settled, earlier.settled) and identical(now.entries, earlier.entries)
@@ -166,6 +168,8 @@ pub spec fn is_settled_from<T: Owned + Copy>(
   writers: Writers,
   combine: fn(T, T) -> T,
 ) -> Bool {
+  claim if result { keeps_removable_values(after, before, writers) }
+
   earlier = before else return after is none
   now = after else return false
   identical(now, earlier)
@@ -173,6 +177,19 @@ pub spec fn is_settled_from<T: Owned + Copy>(
       and earlier.leads_with_final(writers)
       and identical(now.entries, earlier.entries[earlier.leading_final..])
       and follows(now.settled, earlier.settled, earlier.entries[..earlier.leading_final], combine)
+}
+
+// Whether the keys whose values aren't final hold just what they did before.
+spec fn keeps_removable_values<T: Owned + Copy>(
+  after: History<T>?,
+  before: History<T>?,
+  writers: Writers,
+) -> Bool {
+  every key: WriterKey {
+    if not writers.has_retired(key.writer) {
+      (after is some(now) and now.holds(key)) == (before is some(earlier) and earlier.holds(key))
+    }
+  }
 }
 
 pub spec fn without<T: Owned + Copy>(entries: [Entry<T>], key: WriterKey) -> [Entry<T>] {
