@@ -209,6 +209,7 @@ pub fn Keys.settle(edit self, writers: ProofOnly<Writers>, combine: pure fn(T, T
 // Forgets the positions that are being released.
 pub fn Keys.forget_before(edit self, end: Int) {
   require end >= @start
+  claim if end == old @start { identical(self, old self) }
   claim @knows_only_needed_of(old self)
   claim @start == end and every position in end..=Int.max_value() {
     identical(@history(position), (old self).history(position))

@@ -12,6 +12,8 @@ import ./store { Store }
 import ./total { Total }
 import ./writers { Writers }
 
+part terms
+
 pub type Writer = writers.Writer
 
 // A block's weights are `:uniform(weight)` or `:per_value(weights)`, and may be any finite numbers.
@@ -339,29 +341,15 @@ pub fn Buffer.close(edit self, writer: Writer) {
 
 // Takes the finished positions out of the buffer: all of them, or the first `limit`.
 pub fn Buffer.release(edit self, limit: Size? = none) -> Released<T> {
-  claim result.start == old @position and result.start <= result.end and @position == result.end
+  claim @has_released(old self, result)
   claim result.end == match limit {
     some(most) => min((old self).finished_before(), result.start + most)
     none => (old self).finished_before()
   }
 
-  // Nothing goes out that an open writer could change, or that's past the end of the stream.
+  // Nothing goes out that's past the end of the stream.
   claim result.end <= old @end
-  claim every writer: Writer {
-    if (old self).promise_of(writer) is some(promise) { result.end <= promise }
-  }
-
   claim identical(self, Buffer { ..old self, position: @position, store: @store })
-
-  // What was written at a position either goes out with it, or stays as it was.
-  claim every position: Int {
-    after = if position < @position { result.cell(position) } else { @cell(position) }
-    identical(after, (old self).cell(position))
-  }
-
-  claim every position: Int {
-    if position >= @position { identical(@place(position), (old self).place(position)) }
-  }
 
   var end = @finished_before()
   if limit is some(most) and i128(@position) + most < end { end = @position + most }
@@ -372,31 +360,16 @@ pub fn Buffer.release(edit self, limit: Size? = none) -> Released<T> {
 // Takes out every position before `position`, even past the capacity or the end of the stream,
 // where they're holes. But it stops at the earliest promise of an open writer, as any release does.
 pub fn Buffer.release_before(edit self, position: Int) -> Released<T> {
-  claim result.start == old @position and result.start <= result.end and @position == result.end
   spec has_writer = any writer: Writer { (old self).promise_of(writer) is not none }
+  claim @has_released(old self, result)
   claim result.end == max(
     old @position,
     if has_writer { min(position, (old self).finished_before()) } else { position },
   )
 
-  // Nothing goes out that an open writer could change.
-  claim every writer: Writer {
-    if (old self).promise_of(writer) is some(promise) { result.end <= promise }
-  }
-
   claim @end == max(old @end, result.end)
   claim identical(self, Buffer { ..old self, position: @position, end: @end, store: @store })
   claim if position <= old @position { identical(self, old self) }
-
-  // What was written at a position either goes out with it, or stays as it was.
-  claim every at: Int {
-    after = if at < @position { result.cell(at) } else { @cell(at) }
-    identical(after, (old self).cell(at))
-  }
-
-  claim every at: Int {
-    if at >= @position { identical(@place(at), (old self).place(at)) }
-  }
 
   var end = max(@position, position)
   if @writers.earliest_promise() is some(promise) { end = min(end, promise) }
@@ -444,93 +417,4 @@ pub fn Buffer.peek(self, position: Int) -> Output<T>? {
 
 fn output_of<T: Owned + Copy>(take cell: Cell<T>, position: Int) -> Output<T> {
   Output { position, value: cell.value, weight: cell.weight.rounded(), count: cell.count }
-}
-
-// The claims above are written in terms of these definitions, which are never compiled.
-
-// Whether the two buffers are at the same point in streams of the same length, with the same room.
-internal spec fn Buffer.has_same_extent(self, other: Buffer<T>) -> Bool {
-  @position == other.position and @end == other.end and @capacity == other.capacity
-}
-
-internal spec fn Buffer.has_same_cells(self, other: Buffer<T>) -> Bool {
-  every position: Int { identical(@cell(position), other.cell(position)) }
-}
-
-// Whether nothing but closes has happened to the position since the earlier buffer.
-internal spec fn Buffer.is_unwritten_since(self, before: Buffer<T>, position: Int) -> Bool {
-  (identical(@place(position), before.place(position))
-      or @place(position).is_closed_from(before.place(position), @writers))
-    and every writer: Writer {
-      if before.writers.has_retired(writer) { @writers.has_retired(writer) }
-    }
-}
-
-internal proof fn log_is_kept<T: Owned + Copy>(
-  before: Buffer<T>,
-  after: Buffer<T>,
-  position: Int,
-  log: [Entry<T>],
-  combine: fn(T, T) -> T,
-) {
-  claim if after.is_unwritten_since(before, position)
-      and before.stands_for(position, log, combine) {
-    after.stands_for(position, log, combine)
-  }
-}
-
-internal spec fn Released.has_same_outputs(self, other: Released<T>) -> Bool {
-  @start == other.start
-    and @end == other.end
-    and every position in @start..@end { identical(@cell(position), other.cell(position)) }
-}
-
-// The running total of a position's weights.
-internal spec fn Buffer.total_at(self, position: Int) -> Total { @cell(position).weight }
-
-spec fn Buffer.cell(self, position: Int) -> Cell<T> { @place(position).cell }
-
-internal spec fn Buffer.place(self, position: Int) -> Place<T> { @store.place(position) }
-
-// Whether the position is as if just these values had been written there, in this order.
-internal spec fn Buffer.stands_for(
-  self,
-  position: Int,
-  log: [Entry<T>],
-  combine: fn(T, T) -> T,
-) -> Bool {
-  @place(position).stands_for(log, @writers, combine)
-}
-
-spec fn Released.cell(self, position: Int) -> Cell<T> { cell_at(@cells, position - @start) }
-
-spec fn Output.shows(self, cell: Cell<T>) -> Bool {
-  identical(@value, cell.value)
-    and identical(@weight, cell.weight.rounded())
-    and @count == cell.count
-    and if cell.is_hole() { identical(@weight, 0.0) }
-}
-
-spec fn key_of(writer: Writer, key: Int?) -> WriterKey? {
-  if key is some(number) { WriterKey { writer, number } } else { none }
-}
-
-// Whether the block keeps every rule.
-spec fn Buffer.allows(self, writer: Writer, block: Block<T>) -> Bool {
-  @promise_of(writer) is some(promise)
-    and (block.key is none or promise <= block.at)
-    and block.weights.suit(block.values.size)
-    and every index in 0..block.values.size {
-      promise <= block.at + index < min(@position + @capacity, Int.max_value())
-    }
-}
-
-// Why a refused block is refused. If it has several faults, that's the first one here.
-spec fn Buffer.first_fault(self, writer: Writer, block: Block<T>) -> Refusal {
-  (at, size) = (block.at, block.values.size)
-  promise = @promise_of(writer) else return :closed_writer
-  if (size > 0 or block.key is not none) and at < promise { return :broken_promise(promise) }
-  if size > 0 and at + size > @room_before() { return :over_capacity(@room_before()) }
-  if block.weights is :per_value(list) and list.size != size { return :wrong_weight_count }
-  :weight_not_finite
 }
