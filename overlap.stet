@@ -9,7 +9,6 @@ import ./cells { Cell, cell_at }
 import ./history { Entry, WriterKey }
 import ./places { Place, is_step, key_at }
 import ./store { Store }
-import ./total { Total }
 import ./writers { Writers }
 
 part terms

@@ -20,20 +20,20 @@ fn Combiner.apply(self, a: Int, b: Int) -> Int {
 }
 
 // Returns why the block was refused, or none if it was accepted.
-fn offer(edit buffer: Buffer<Int>, block: Block, combiner: Combiner) -> Refusal? {
-  claim every position: Int {
-    is_step(
-      (old buffer).place(position).cell,
-      buffer.place(position).cell,
-      block.adds(position, result),
-      combiner,
-    )
+fn offer(edit buffer: Buffer<Int>, block: Block, combiner: Combiner, key: Int? = none) -> Refusal? {
+  claim if key is none {
+    every position: Int {
+      added = block.adds(position, result)
+      is_step((old buffer).cell(position), buffer.cell(position), added, combiner)
+    }
   }
 
-  claim every position: Int {
-    every log: List<Entry<Int>> {
-      if stands_for(old buffer, position, log, combiner) {
-        stands_for(buffer, position, edited(log, none, block.adds(position, result)), combiner)
+  claim if key is none {
+    every position: Int {
+      every log: List<Entry<Int>> {
+        if stands_for(old buffer, position, log, combiner) {
+          stands_for(buffer, position, edited(log, none, block.adds(position, result)), combiner)
+        }
       }
     }
   }
@@ -44,6 +44,7 @@ fn offer(edit buffer: Buffer<Int>, block: Block, combiner: Combiner) -> Refusal?
     block.values,
     (a, b) => combiner.apply(a, b),
     block.weights,
+    key,
   ) catch refusal {
     return refusal
   }
@@ -75,11 +76,7 @@ spec fn is_step(
   added: Entry<Int>?,
   combiner: Combiner,
 ) -> Bool {
-  match added {
-    some(entry) =>
-      after.has_added(before, entry.value, entry.weight, (a, b) => combiner.apply(a, b))
-    none => identical(after, before)
-  }
+  places.is_step(before, after, added, (a, b) => combiner.apply(a, b))
 }
 
 proof fn a_step_has_one_outcome(
@@ -128,19 +125,19 @@ pub fn order_is_ignored(
 
   var a_first = copy buffer, b_first = copy buffer
   a_early = offer(edit a_first, a, combiner)
-  spec after_a = a_first.place(position).cell
+  spec after_a = a_first.cell(position)
   b_late = offer(edit a_first, b, combiner)
   b_early = offer(edit b_first, b, combiner)
-  spec after_b = b_first.place(position).cell
+  spec after_b = b_first.cell(position)
   a_late = offer(edit b_first, a, combiner)
 
   prove a_early == a_late and b_early == b_late
   proof steps_commute(
-    buffer.place(position).cell,
+    buffer.cell(position),
     after_a,
     after_b,
-    a_first.place(position).cell,
-    b_first.place(position).cell,
+    a_first.cell(position),
+    b_first.cell(position),
     a.adds(position, a_early),
     b.adds(position, b_early),
     combiner,
@@ -154,7 +151,9 @@ pub fn order_is_ignored(
       and have_same_writers(a_first, b_first)
       and left?.value == right?.value
       and left?.count == right?.count
-      and if buffer.total_at(position).ignores_order() { identical(left?.weight, right?.weight) },
+      and if buffer.cell(position).weight.ignores_order() {
+        identical(left?.weight, right?.weight)
+      },
   )
 }
 
@@ -244,13 +243,13 @@ pub fn write_commutes_with_open(
   late = offer(edit right, block, combiner)
   prove if right_writer != block.writer { early == late }
   prove every at: Int {
-    if early is none and late is none { identical(left.place(at).cell, right.place(at).cell) }
+    if early is none and late is none { identical(left.cell(at), right.cell(at)) }
   } by {
     if early is none and late is none {
       a_step_has_one_outcome(
-        buffer.place(at).cell,
-        left.place(at).cell,
-        right.place(at).cell,
+        buffer.cell(at),
+        left.cell(at),
+        right.cell(at),
         block.adds(at, none),
         combiner,
       )
@@ -305,7 +304,7 @@ pub fn write_commutes_with_promise(
   block_late = offer(edit right, block, combiner)
   prove block_early == block_late
   prove every at: Int {
-    if block_early is none { identical(left.place(at).cell, right.place(at).cell) }
+    if block_early is none { identical(left.cell(at), right.cell(at)) }
   }
 
   proof either_order_keeps_the_log(
@@ -346,7 +345,7 @@ pub fn write_commutes_with_close(
   late = offer(edit right, block, combiner)
   prove early == late
   prove every at: Int {
-    if early is none { identical(left.place(at).cell, right.place(at).cell) }
+    if early is none { identical(left.cell(at), right.cell(at)) }
   }
 
   prove left.has_same_extent(right)
@@ -401,13 +400,13 @@ pub fn write_commutes_with_release(
   prove early == late or early is some(:over_capacity(_))
   prove every at: Int {
     if early is none and late is none and at >= left.position {
-      identical(left.place(at).cell, right.place(at).cell)
+      identical(left.cell(at), right.cell(at))
     }
   } by {
     a_step_has_one_outcome(
-      buffer.place(at).cell,
-      left.place(at).cell,
-      right.place(at).cell,
+      buffer.cell(at),
+      left.cell(at),
+      right.cell(at),
       block.adds(at, none),
       combiner,
     )
@@ -440,22 +439,6 @@ pub fn write_commutes_with_release(
   )
 }
 
-// Returns why the block was refused, or none if it was accepted.
-fn try_revise(edit buffer: Buffer<Int>, block: Block, key: Int, combiner: Combiner) -> Refusal? {
-  buffer.write(
-    block.writer,
-    block.at,
-    block.values,
-    (a, b) => combiner.apply(a, b),
-    block.weights,
-    key,
-  ) catch refusal {
-    return refusal
-  }
-
-  none
-}
-
 fn try_withdraw(
   edit buffer: Buffer<Int>,
   writer: Writer,
@@ -479,7 +462,7 @@ pub fn finished_outputs_are_final(
   claim result
 
   var untouched = copy buffer, revised = copy buffer, withdrawn = copy buffer
-  _ = try_revise(edit revised, block, key, combiner)
+  _ = offer(edit revised, block, combiner, key)
   _ = try_withdraw(edit withdrawn, block.writer, key, from, combiner)
   expected = release.apply(edit untouched)
   after_revision = release.apply(edit revised)
@@ -556,7 +539,7 @@ pub fn no_call_panics(edit buffer: Buffer<Int>, call: Call) {
   match call {
     :open(from) => _ = try_open(edit buffer, from)
     :write(block, combiner) => _ = offer(edit buffer, block, combiner)
-    :revise(block, key, combiner) => _ = try_revise(edit buffer, block, key, combiner)
+    :revise(block, key, combiner) => _ = offer(edit buffer, block, combiner, key)
     :withdraw(writer, key, from, combiner) =>
       _ = try_withdraw(edit buffer, writer, key, from, combiner)
     :promise(writer, position) => _ = try_promise(edit buffer, writer, position)

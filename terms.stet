@@ -2,7 +2,7 @@
 
 part of overlap
 
-spec fn Buffer.cell(self, position: Int) -> Cell<T> { @place(position).cell }
+internal spec fn Buffer.cell(self, position: Int) -> Cell<T> { @place(position).cell }
 
 internal spec fn Buffer.place(self, position: Int) -> Place<T> { @store.place(position) }
 
@@ -107,6 +107,3 @@ internal spec fn Released.has_same_outputs(self, other: Released<T>) -> Bool {
     and @end == other.end
     and every position in @start..@end { identical(@cell(position), other.cell(position)) }
 }
-
-// The running total of a position's weights.
-internal spec fn Buffer.total_at(self, position: Int) -> Total { @cell(position).weight }
