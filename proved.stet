@@ -1,10 +1,12 @@
-// This file is only here for its proofs, and the package's users can't import it.
+// Proves the rules that are about several calls, or about panics. Each public function makes the
+// real calls, and the claims at its top are its rule. The package's users can't import this file.
+
 import sorted
 import ./blocks
 import ./cells { Cell }
 import ./counts
-import ./overlap { Buffer, Refusal, Released, Weights, Writer, log_is_kept }
 import ./history { Entry }
+import ./overlap { Buffer, Refusal, Released, Weights, Writer, log_is_kept }
 import ./places { edited }
 
 pub data Block { writer: Writer, at: Int, values: List<Int>, weights: Weights }
@@ -12,15 +14,210 @@ pub data Block { writer: Writer, at: Int, values: List<Int>, weights: Weights }
 // A claim is proved for the combiners that it's given. These are associative and commutative.
 pub type Combiner = wrapping_sum | largest
 
-fn Combiner.apply(self, a: Int, b: Int) -> Int {
-  match self {
-    :wrapping_sum => a +% b
-    :largest => max(a, b)
+// The calls that change a buffer but no value.
+pub type OtherCall = open(Int) | promise(Writer, Int) | close(Writer) | release(Release)
+pub type Release = finished(Size?) | before(Int)
+pub type Answer = done | refused(Refusal) | opened(Writer) | released(Released<Int>)
+
+// What comes of offering a block first, and then making a second call, and of the opposite order.
+pub data Swap { early: Outcome, late: Outcome }
+pub data Outcome { buffer: Buffer<Int>, block_answer: Answer, other_answer: Answer }
+
+// Swapping two blocks changes neither one's answer, nor the stream's length, nor any position's
+// value or count. Nor does it change a weight, given that a Total ignores the order of its numbers.
+pub fn order_is_ignored(
+  buffer: Buffer<Int>,
+  a: Block,
+  b: Block,
+  combiner: Combiner,
+  position: Int,
+) -> Swap {
+  claim result.has_same_answers() and result.has_same_writers()
+  claim result.early.buffer.has_same_extent(result.late.buffer)
+  claim result.early.buffer.peek(position)?.value == result.late.buffer.peek(position)?.value
+  claim result.early.buffer.peek(position)?.count == result.late.buffer.peek(position)?.count
+  claim if buffer.cell(position).weight.ignores_order() {
+    identical(result.early.buffer.peek(position)?.weight, result.late.buffer.peek(position)?.weight)
+  }
+
+  var early = copy buffer, late = copy buffer
+  a_first = offer(edit early, a, combiner)
+  spec after_a = early.cell(position)
+  b_second = offer(edit early, b, combiner)
+  b_first = offer(edit late, b, combiner)
+  spec after_b = late.cell(position)
+  a_second = offer(edit late, a, combiner)
+
+  prove a_first == a_second and b_first == b_second
+  proof steps_commute(
+    buffer.cell(position),
+    after_a,
+    after_b,
+    early.cell(position),
+    late.cell(position),
+    a.adds(position, a_first),
+    b.adds(position, b_first),
+    combiner,
+  )
+
+  Swap {
+    early: Outcome { buffer: early, block_answer: a_first, other_answer: b_second },
+    late: Outcome { buffer: late, block_answer: a_second, other_answer: b_first },
   }
 }
 
-// Returns why the block was refused, or none if it was accepted.
-fn offer(edit buffer: Buffer<Int>, block: Block, combiner: Combiner, key: Int? = none) -> Refusal? {
+// Swapping a block with another writer's call, or with a release, changes no output.
+pub fn write_commutes_with_other_calls(
+  buffer: Buffer<Int>,
+  block: Block,
+  call: OtherCall,
+  combiner: Combiner,
+) -> Swap {
+  // Another writer's promise or close changes no answer.
+  claim if call is :promise(other, _) | :close(other) and other != block.writer {
+    result.has_same_answers() and result.has_same_writers()
+  }
+
+  // Nor does opening another writer, apart from that writer's random tag.
+  claim if call is :open(_) and result.late.other_answer != :opened(block.writer) {
+    result.early.block_answer == result.late.block_answer
+      and result.has_same_writers_but_for_a_tag()
+  }
+
+  // A release gives the same outputs just before a block as just after it, so it can't have gone
+  // out too soon. All that it changes for the block is that there may be more room.
+  claim if call is :release(_) {
+    result.has_same_outputs()
+      and result.has_same_writers()
+      and (result.early.block_answer == result.late.block_answer
+        or result.early.block_answer is :refused(:over_capacity(_)))
+  }
+
+  // If the block is accepted both ways, or refused both ways, the same values are left.
+  claim if result.accepts_both_or_neither() {
+    result.early.buffer.has_same_extent(result.late.buffer)
+      and result.early.buffer.has_same_cells(result.late.buffer)
+      and result.has_same_logs(buffer, block, call, combiner)
+  }
+
+  var early = copy buffer, late = copy buffer
+  block_first = offer(edit early, block, combiner)
+  spec written = early
+  call_second = call.apply(edit early)
+  call_first = call.apply(edit late)
+  spec called = late
+  block_second = offer(edit late, block, combiner)
+
+  prove early.position == late.position by { cases call }
+  prove every position: Int {
+    if block_first is :done and block_second is :done and position >= early.position {
+      identical(early.cell(position), late.cell(position))
+    }
+  } by {
+    added = block.adds(position, :done)
+    a_step_has_one_outcome(
+      buffer.cell(position),
+      early.cell(position),
+      late.cell(position),
+      added,
+      combiner,
+    )
+  }
+
+  prove every position: Int {
+    every log: List<Entry<Int>> {
+      later = edited(log, none, block.adds(position, block_first))
+      if call.keeps(position, early) and stands_for(buffer, position, log, combiner) {
+        stands_for(early, position, later, combiner) and stands_for(called, position, log, combiner)
+      }
+    }
+  } by {
+    later = edited(log, none, block.adds(position, block_first))
+    log_is_kept(written, early, position, later, (a, b) => combiner.apply(a, b))
+    log_is_kept(buffer, called, position, log, (a, b) => combiner.apply(a, b))
+  }
+
+  Swap {
+    early: Outcome { buffer: early, block_answer: block_first, other_answer: call_second },
+    late: Outcome { buffer: late, block_answer: block_second, other_answer: call_first },
+  }
+}
+
+// What's finished is safe from revisions and withdrawals: a release gives the same outputs after
+// either as it would have without it.
+pub fn finished_outputs_are_final(
+  buffer: Buffer<Int>,
+  block: Block,
+  key: Int,
+  from: Int?,
+  release: Release,
+  combiner: Combiner,
+) -> (Released<Int>, Released<Int>, Released<Int>) {
+  claim result.0.has_same_outputs(result.1) and result.0.has_same_outputs(result.2)
+
+  var untouched = copy buffer, revised = copy buffer, withdrawn = copy buffer
+  _ = offer(edit revised, block, combiner, key)
+  withdraw(edit withdrawn, block.writer, key, from, combiner)
+  (release.apply(edit untouched), release.apply(edit revised), release.apply(edit withdrawn))
+}
+
+// The claims on `write` and `withdraw` say how a position's log changes. It starts out empty.
+pub fn a_new_position_stands_for_nothing(
+  capacity: Size,
+  start: Int,
+  combiner: Combiner,
+) -> Buffer<Int> {
+  claim every position: Int { stands_for(result, position, [], combiner) }
+
+  Buffer.new(capacity, start)
+}
+
+// Opening, promising, closing and releasing don't change a position's log, unless they release it.
+pub fn other_calls_keep_the_log(edit buffer: Buffer<Int>, call: OtherCall, combiner: Combiner) {
+  claim every position: Int {
+    every log: List<Entry<Int>> {
+      if call.keeps(position, buffer) and stands_for(old buffer, position, log, combiner) {
+        stands_for(buffer, position, log, combiner)
+      }
+    }
+  } by {
+    log_is_kept(old buffer, buffer, position, log, (a, b) => combiner.apply(a, b))
+  }
+
+  _ = call.apply(edit buffer)
+}
+
+pub type Call = write(Block, Int?) | withdraw(Writer, Int, Int?) | peek(Int) | other(OtherCall)
+
+// The other claims are about calls that return, so a block that keeps the rules could still be lost
+// to a panic. The exceptions are three counts, which would each have to reach 2^48: of the writers
+// ever opened, of those that are open, and of the blocks at one position.
+pub fn no_call_panics(edit buffer: Buffer<Int>, call: Call, combiner: Combiner) {
+  claim never panics except [counts.overflow, sorted.SortedMap.count_one_more]
+
+  match call {
+    :write(block, key) => _ = offer(edit buffer, block, combiner, key)
+    :withdraw(writer, key, from) => withdraw(edit buffer, writer, key, from, combiner)
+    :peek(position) => _ = buffer.peek(position)
+    :other(other) => _ = other.apply(edit buffer)
+  }
+}
+
+pub fn no_new_buffer_panics(capacity: Size, start: Int) {
+  claim never panics
+
+  _ = Buffer<Int>.new(capacity, start)
+}
+
+pub fn no_output_panics(edit released: Released<Int>) {
+  claim never panics
+
+  _ = released.next()
+}
+
+// These functions make the calls for the rules above.
+
+fn offer(edit buffer: Buffer<Int>, block: Block, combiner: Combiner, key: Int? = none) -> Answer {
   claim if key is none {
     every position: Int {
       added = block.adds(position, result)
@@ -46,15 +243,108 @@ fn offer(edit buffer: Buffer<Int>, block: Block, combiner: Combiner, key: Int? =
     block.weights,
     key,
   ) catch refusal {
-    return refusal
+    return :refused(refusal)
   }
 
-  none
+  :done
+}
+
+fn withdraw(edit buffer: Buffer<Int>, writer: Writer, key: Int, from: Int?, combiner: Combiner) {
+  _ = buffer.withdraw(writer, key, (a, b) => combiner.apply(a, b), from) catch _ {}
+}
+
+fn OtherCall.apply(self, edit buffer: Buffer<Int>) -> Answer {
+  claim every position: Int {
+    if @keeps(position, buffer) { buffer.is_unwritten_since(old buffer, position) }
+  }
+
+  match self {
+    :open(from) => return :opened(buffer.open(from) catch refusal { return :refused(refusal) })
+    :promise(writer, position) => buffer.promise(writer, position) catch refusal {
+      return :refused(refusal)
+    }
+    :close(writer) => buffer.close(writer)
+    :release(release) => return :released(release.apply(edit buffer))
+  }
+
+  :done
+}
+
+fn Release.apply(self, edit buffer: Buffer<Int>) -> Released<Int> {
+  match self {
+    :finished(limit) => buffer.release(limit)
+    :before(position) => buffer.release_before(position)
+  }
+}
+
+fn Combiner.apply(self, a: Int, b: Int) -> Int {
+  match self {
+    :wrapping_sum => a +% b
+    :largest => max(a, b)
+  }
+}
+
+// The claims are written in terms of these definitions, which are never compiled.
+
+spec fn Swap.has_same_answers(self) -> Bool {
+  @early.block_answer == @late.block_answer and @early.other_answer == @late.other_answer
+}
+
+spec fn Swap.accepts_both_or_neither(self) -> Bool {
+  (@early.block_answer is :done) == (@late.block_answer is :done)
+}
+
+spec fn Swap.has_same_outputs(self) -> Bool {
+  (@early.other_answer, @late.other_answer) is (:released(a), :released(b))
+    and b.has_same_outputs(a)
+}
+
+spec fn Swap.has_same_writers(self) -> Bool {
+  every writer: Writer {
+    @early.buffer.promise_of(writer) == @late.buffer.promise_of(writer)
+  }
+}
+
+// Whether both orders refused to open a writer, or each opened one with the same promise.
+spec fn Swap.has_same_writers_but_for_a_tag(self) -> Bool {
+  (early, late) = (@early.buffer, @late.buffer)
+  (:opened(a), :opened(b)) = (@early.other_answer, @late.other_answer)
+    else return @has_same_answers() and @has_same_writers()
+
+  early.promise_of(a) == late.promise_of(b) and every writer: Writer {
+    if writer != a and writer != b { early.promise_of(writer) == late.promise_of(writer) }
+  }
+}
+
+// Whether each position of both buffers has the log that it had in `start`, and then the block.
+// Later removals go by the log, so they can't tell the two apart, though one may have settled more
+// of it.
+spec fn Swap.has_same_logs(
+  self,
+  start: Buffer<Int>,
+  block: Block,
+  call: OtherCall,
+  combiner: Combiner,
+) -> Bool {
+  every position: Int {
+    every log: List<Entry<Int>> {
+      later = edited(log, none, block.adds(position, @early.block_answer))
+      if call.keeps(position, @early.buffer) and stands_for(start, position, log, combiner) {
+        stands_for(@early.buffer, position, later, combiner)
+          and stands_for(@late.buffer, position, later, combiner)
+      }
+    }
+  }
+}
+
+// Whether a position is left alone by this call, given the buffer after it.
+spec fn OtherCall.keeps(self, position: Int, after: Buffer<Int>) -> Bool {
+  self is not :release(_) or position >= after.position
 }
 
 // What the block adds at a position, given its answer.
-spec fn Block.adds(self, position: Int, refusal: Refusal?) -> Entry<Int>? {
-  if refusal is none {
+spec fn Block.adds(self, position: Int, answer: Answer) -> Entry<Int>? {
+  if answer is :done {
     blocks.Block { at: @at, values: @values, weights: @weights, key: none }.entry_at(position)
   } else {
     none
@@ -106,457 +396,4 @@ proof fn steps_commute(
   require (a?.weight else 0.0).is_finite() and (b?.weight else 0.0).is_finite()
   claim left.value == right.value and left.count == right.count
   claim if start.weight.ignores_order() { identical(left.weight.rounded(), right.weight.rounded()) }
-}
-
-spec fn have_same_writers(left: Buffer<Int>, right: Buffer<Int>) -> Bool {
-  every writer: Writer { left.promise_of(writer) == right.promise_of(writer) }
-}
-
-// Swapping two blocks changes neither one's answer, nor the stream's length, nor any position's
-// value or count. Nor does it change a weight, given that a Total ignores the order of its numbers.
-pub fn order_is_ignored(
-  buffer: Buffer<Int>,
-  a: Block,
-  b: Block,
-  combiner: Combiner,
-  position: Int,
-) -> ProofOnly<Bool> {
-  claim result
-
-  var a_first = copy buffer, b_first = copy buffer
-  a_early = offer(edit a_first, a, combiner)
-  spec after_a = a_first.cell(position)
-  b_late = offer(edit a_first, b, combiner)
-  b_early = offer(edit b_first, b, combiner)
-  spec after_b = b_first.cell(position)
-  a_late = offer(edit b_first, a, combiner)
-
-  prove a_early == a_late and b_early == b_late
-  proof steps_commute(
-    buffer.cell(position),
-    after_a,
-    after_b,
-    a_first.cell(position),
-    b_first.cell(position),
-    a.adds(position, a_early),
-    b.adds(position, b_early),
-    combiner,
-  )
-
-  (left, right) = (a_first.peek(position), b_first.peek(position))
-  proof_only(
-    a_early == a_late
-      and b_early == b_late
-      and a_first.has_same_extent(b_first)
-      and have_same_writers(a_first, b_first)
-      and left?.value == right?.value
-      and left?.count == right?.count
-      and if buffer.cell(position).weight.ignores_order() {
-        identical(left?.weight, right?.weight)
-      },
-  )
-}
-
-// Whether the two buffers would give the same outputs now.
-spec fn have_same_stream(left: Buffer<Int>, right: Buffer<Int>) -> Bool {
-  left.has_same_extent(right) and left.has_same_cells(right)
-}
-
-// Any position, and any list of values that it might stand for.
-pub data Probe { position: Int, log: List<Entry<Int>> }
-
-// Whether both buffers stand for what `start` did, and then the block. Later removals go by that
-// list, so they can't tell the two apart, though one may have settled more of it than the other.
-spec fn Probe.finds_same(
-  self,
-  start: Buffer<Int>,
-  left: Buffer<Int>,
-  right: Buffer<Int>,
-  block: Block,
-  refusal: Refusal?,
-  combiner: Combiner,
-) -> Bool {
-  later = edited(@log, none, block.adds(@position, refusal))
-  if stands_for(start, @position, @log, combiner) {
-    stands_for(left, @position, later, combiner) and stands_for(right, @position, later, combiner)
-  }
-}
-
-// The other call keeps the list, whether it comes after the block or before it.
-proof fn either_order_keeps_the_log(
-  probe: Probe,
-  start: Buffer<Int>,
-  written: Buffer<Int>,
-  left: Buffer<Int>,
-  called: Buffer<Int>,
-  added: Entry<Int>?,
-  combiner: Combiner,
-) {
-  require left.is_unwritten_since(written, probe.position)
-    and called.is_unwritten_since(start, probe.position)
-  claim if stands_for(start, probe.position, probe.log, combiner) {
-    stands_for(called, probe.position, probe.log, combiner)
-  }
-
-  claim if stands_for(written, probe.position, edited(probe.log, none, added), combiner) {
-    stands_for(left, probe.position, edited(probe.log, none, added), combiner)
-  }
-
-  log_is_kept(start, called, probe.position, probe.log, (a, b) => combiner.apply(a, b))
-
-  // The same goes for the buffer that has the block.
-  log_is_kept(
-    written,
-    left,
-    probe.position,
-    edited(probe.log, none, added),
-    (a, b) => combiner.apply(a, b),
-  )
-}
-
-fn try_open(edit buffer: Buffer<Int>, from: Int) -> Writer? {
-  buffer.open(from) catch _ { return none }
-}
-
-// Returns why the promise was refused, or none if it was accepted.
-fn try_promise(edit buffer: Buffer<Int>, writer: Writer, position: Int) -> Refusal? {
-  buffer.promise(writer, position) catch refusal { return refusal }
-  none
-}
-
-// Swapping a block with the opening of another writer changes nothing but that writer's random tag.
-pub fn write_commutes_with_open(
-  buffer: Buffer<Int>,
-  block: Block,
-  combiner: Combiner,
-  from: Int,
-  probe: Probe,
-) -> ProofOnly<Bool> {
-  claim result
-
-  var left = copy buffer, right = copy buffer
-  early = offer(edit left, block, combiner)
-  spec written = left
-  left_writer = try_open(edit left, from)
-  right_writer = try_open(edit right, from)
-  spec called = right
-  late = offer(edit right, block, combiner)
-  prove if right_writer != block.writer { early == late }
-  prove every at: Int {
-    if early is none and late is none { identical(left.cell(at), right.cell(at)) }
-  } by {
-    if early is none and late is none {
-      a_step_has_one_outcome(
-        buffer.cell(at),
-        left.cell(at),
-        right.cell(at),
-        block.adds(at, none),
-        combiner,
-      )
-    }
-  }
-
-  proof either_order_keeps_the_log(
-    probe,
-    buffer,
-    written,
-    left,
-    called,
-    block.adds(probe.position, early),
-    combiner,
-  )
-  proof_only(
-    if right_writer != block.writer {
-      early == late
-        and have_same_stream(left, right)
-        and probe.finds_same(buffer, left, right, block, early, combiner)
-        and (left_writer is none) == (right_writer is none)
-        and (if (left_writer, right_writer) is (some(a), some(b)) {
-          left.promise_of(a) == right.promise_of(b)
-        })
-        and every writer: Writer {
-          if writer != left_writer and writer != right_writer {
-            left.promise_of(writer) == right.promise_of(writer)
-          }
-        }
-    }
-  )
-}
-
-// Swapping a block with another writer's promise changes nothing.
-pub fn write_commutes_with_promise(
-  buffer: Buffer<Int>,
-  block: Block,
-  combiner: Combiner,
-  other: Writer,
-  position: Int,
-  probe: Probe,
-) -> ProofOnly<Bool> {
-  require other != block.writer
-  claim result
-
-  var left = copy buffer, right = copy buffer
-  block_early = offer(edit left, block, combiner)
-  spec written = left
-  promise_late = try_promise(edit left, other, position)
-  promise_early = try_promise(edit right, other, position)
-  spec called = right
-  block_late = offer(edit right, block, combiner)
-  prove block_early == block_late
-  prove every at: Int {
-    if block_early is none { identical(left.cell(at), right.cell(at)) }
-  }
-
-  proof either_order_keeps_the_log(
-    probe,
-    buffer,
-    written,
-    left,
-    called,
-    block.adds(probe.position, block_early),
-    combiner,
-  )
-  proof_only(
-    block_early == block_late
-      and promise_early == promise_late
-      and have_same_stream(left, right)
-      and probe.finds_same(buffer, left, right, block, block_early, combiner)
-      and have_same_writers(left, right),
-  )
-}
-
-// Swapping a block with the closing of another writer changes nothing.
-pub fn write_commutes_with_close(
-  buffer: Buffer<Int>,
-  block: Block,
-  combiner: Combiner,
-  other: Writer,
-  probe: Probe,
-) -> ProofOnly<Bool> {
-  require other != block.writer
-  claim result
-
-  var left = copy buffer, right = copy buffer
-  early = offer(edit left, block, combiner)
-  spec written = left
-  left.close(other)
-  right.close(other)
-  spec called = right
-  late = offer(edit right, block, combiner)
-  prove early == late
-  prove every at: Int {
-    if early is none { identical(left.cell(at), right.cell(at)) }
-  }
-
-  prove left.has_same_extent(right)
-
-  proof either_order_keeps_the_log(
-    probe,
-    buffer,
-    written,
-    left,
-    called,
-    block.adds(probe.position, early),
-    combiner,
-  )
-  proof_only(
-    early == late
-      and have_same_stream(left, right)
-      and have_same_writers(left, right)
-      and probe.finds_same(buffer, left, right, block, early, combiner)
-  )
-}
-
-// Either kind of release.
-pub type Release = finished(Size?) | before(Int)
-
-fn Release.apply(self, edit buffer: Buffer<Int>) -> Released<Int> {
-  match self {
-    :finished(limit) => buffer.release(limit)
-    :before(position) => buffer.release_before(position)
-  }
-}
-
-// A release gives the same outputs just before a block as just after it, so it can't have gone out
-// too soon. All that it changes for the block is that there may be more room.
-pub fn write_commutes_with_release(
-  buffer: Buffer<Int>,
-  block: Block,
-  combiner: Combiner,
-  release: Release,
-  probe: Probe,
-) -> ProofOnly<Bool> {
-  claim result
-
-  var left = copy buffer, right = copy buffer
-  early = offer(edit left, block, combiner)
-  spec written = left
-  released_late = release.apply(edit left)
-  released_early = release.apply(edit right)
-  spec called = right
-  late = offer(edit right, block, combiner)
-  prove left.position == right.position
-  prove released_early.has_same_outputs(released_late)
-  prove early == late or early is some(:over_capacity(_))
-  prove every at: Int {
-    if early is none and late is none and at >= left.position {
-      identical(left.cell(at), right.cell(at))
-    }
-  } by {
-    a_step_has_one_outcome(
-      buffer.cell(at),
-      left.cell(at),
-      right.cell(at),
-      block.adds(at, none),
-      combiner,
-    )
-  }
-
-  prove if (early is none) == (late is none) { have_same_stream(left, right) }
-
-  proof if probe.position >= left.position {
-    either_order_keeps_the_log(
-      probe,
-      buffer,
-      written,
-      left,
-      called,
-      block.adds(probe.position, early),
-      combiner,
-    )
-  }
-
-  proof_only(
-    released_early.has_same_outputs(released_late)
-      and (early == late or early is some(:over_capacity(_)))
-      and have_same_writers(left, right)
-      and if (early is none) == (late is none) {
-        have_same_stream(left, right)
-          and if probe.position >= left.position {
-            probe.finds_same(buffer, left, right, block, early, combiner)
-          }
-      },
-  )
-}
-
-fn try_withdraw(
-  edit buffer: Buffer<Int>,
-  writer: Writer,
-  key: Int,
-  from: Int?,
-  combiner: Combiner,
-) -> Size? {
-  buffer.withdraw(writer, key, (a, b) => combiner.apply(a, b), from) catch _ { return none }
-}
-
-// What's finished is safe from revisions and withdrawals, so a release can't have gone out too
-// soon.
-pub fn finished_outputs_are_final(
-  buffer: Buffer<Int>,
-  block: Block,
-  key: Int,
-  from: Int?,
-  combiner: Combiner,
-  release: Release,
-) -> ProofOnly<Bool> {
-  claim result
-
-  var untouched = copy buffer, revised = copy buffer, withdrawn = copy buffer
-  _ = offer(edit revised, block, combiner, key)
-  _ = try_withdraw(edit withdrawn, block.writer, key, from, combiner)
-  expected = release.apply(edit untouched)
-  after_revision = release.apply(edit revised)
-  after_withdrawal = release.apply(edit withdrawn)
-  proof_only(
-    expected.has_same_outputs(after_revision) and expected.has_same_outputs(after_withdrawal)
-  )
-}
-
-// The claims on `write` and `withdraw` say how the list that a position stands for changes. This is
-// where that list starts.
-pub fn a_new_position_stands_for_nothing(
-  capacity: Size,
-  start: Int,
-  position: Int,
-  combiner: Combiner,
-) -> ProofOnly<Bool> {
-  claim result
-
-  buffer = Buffer<Int>.new(capacity, start)
-  proof_only(buffer.stands_for(position, [], (a, b) => combiner.apply(a, b)))
-}
-
-// Opening, promising, closing and releasing don't change that list.
-pub fn other_calls_keep_the_log(
-  buffer: Buffer<Int>,
-  writer: Writer,
-  position: Int,
-  release: Release,
-  probe: Probe,
-  combiner: Combiner,
-) -> ProofOnly<Bool> {
-  claim result
-
-  var opened = copy buffer, promised = copy buffer, closed = copy buffer, released = copy buffer
-  _ = try_open(edit opened, position)
-  _ = try_promise(edit promised, writer, position)
-  closed.close(writer)
-  _ = release.apply(edit released)
-
-  // One lemma covers all four.
-  proof log_is_kept(buffer, opened, probe.position, probe.log, (a, b) => combiner.apply(a, b))
-  proof log_is_kept(buffer, promised, probe.position, probe.log, (a, b) => combiner.apply(a, b))
-  proof log_is_kept(buffer, closed, probe.position, probe.log, (a, b) => combiner.apply(a, b))
-  proof log_is_kept(buffer, released, probe.position, probe.log, (a, b) => combiner.apply(a, b))
-  proof_only(
-    if stands_for(buffer, probe.position, probe.log, combiner) {
-      stands_for(opened, probe.position, probe.log, combiner)
-        and stands_for(promised, probe.position, probe.log, combiner)
-        and stands_for(closed, probe.position, probe.log, combiner)
-        and if probe.position >= released.position {
-          stands_for(released, probe.position, probe.log, combiner)
-        }
-    }
-  )
-}
-
-pub type Call =
-  | open(Int)
-  | write(Block, Combiner)
-  | revise(Block, Int, Combiner)
-  | withdraw(Writer, Int, Int?, Combiner)
-  | promise(Writer, Int)
-  | close(Writer)
-  | release(Release)
-  | peek(Int)
-
-// The other claims are about calls that return, so a block that keeps the rules could still be lost
-// to a panic. The exceptions are three counts, which would each have to reach 2^48: of the writers
-// ever opened, of those that are open, and of the blocks at one position.
-pub fn no_call_panics(edit buffer: Buffer<Int>, call: Call) {
-  claim never panics except [counts.overflow, sorted.SortedMap.count_one_more]
-
-  match call {
-    :open(from) => _ = try_open(edit buffer, from)
-    :write(block, combiner) => _ = offer(edit buffer, block, combiner)
-    :revise(block, key, combiner) => _ = offer(edit buffer, block, combiner, key)
-    :withdraw(writer, key, from, combiner) =>
-      _ = try_withdraw(edit buffer, writer, key, from, combiner)
-    :promise(writer, position) => _ = try_promise(edit buffer, writer, position)
-    :close(writer) => buffer.close(writer)
-    :release(release) => _ = release.apply(edit buffer)
-    :peek(position) => _ = buffer.peek(position)
-  }
-}
-
-pub fn no_new_buffer_panics(capacity: Size, start: Int) {
-  claim never panics
-
-  _ = Buffer<Int>.new(capacity, start)
-}
-
-pub fn no_output_panics(edit released: Released<Int>) {
-  claim never panics
-
-  _ = released.next()
 }
