@@ -3,7 +3,7 @@
 import ./counts { one_more }
 import ./total { Total }
 
-// What has been written so far at a position that's still in the buffer.
+// What some values combine to, with their total weight and how many there are.
 pub type Cell<T: Owned + Copy> {
   pub readonly value: T?,
   pub readonly weight: Total,

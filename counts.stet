@@ -1,5 +1,5 @@
-// Counts writers and blocks. An overflow here is the only panic that proved.stet allows this
-// package.
+// Counts writers and blocks. The overflow has a function of its own, so that proved.stet can name
+// it as an exception to its claim that no call panics.
 
 pub fn one_more(count: Size) -> Size {
   claim result == count + 1

@@ -12,7 +12,7 @@ pub data WriterKey { writer: Writer, number: Int }
 // One value of a block.
 pub data Entry<T: Owned + Copy> { key: WriterKey?, value: T, weight: F64 }
 
-// Whether nobody can remove it: it has no key, or its writer has closed.
+// Whether nobody can remove it: it has no key, or its writer has retired.
 pub fn Entry.is_final(self, writers: Writers) -> Bool {
   key = @key else return true
   writers.has_retired(key.writer)
@@ -61,7 +61,8 @@ pub fn History.remove(edit self, key: WriterKey, writers: Writers, combine: pure
   if @leading_final > 0 { @settle(combine) }
 }
 
-// It carries on from the last count, so many closes don't each pass over the same entries.
+// Brings `leading_final` up to date, after a close or a removal. It carries on from the last count,
+// so many closes don't each pass over the same entries.
 pub fn History.count_leading_final(edit self, writers: Writers) {
   proved require @leads_with_final(writers)
   claim @leads_with_final(writers)
@@ -110,6 +111,12 @@ fn add_all<T: Owned + Copy>(edit cell: Cell<T>, entries: [Entry<T>], combine: pu
   for entry in entries { cell.add(entry.value, entry.weight, combine) }
 }
 
+// Only `value_after` calls this. It's ordinary code so that, to a proof, it's none if the combiner
+// panics, which a recursive definition has to allow for.
+fn try_combine<T: Owned + Copy>(earlier: T, new: T, combine: pure fn(T, T) -> T) -> T? {
+  combine(earlier, new)
+}
+
 // The claims are written in terms of these definitions, which are never compiled.
 
 pub spec fn History.count_of(self, key: WriterKey) -> Int {
@@ -119,12 +126,7 @@ pub spec fn History.count_of(self, key: WriterKey) -> Int {
 pub spec fn History.holds(self, key: WriterKey) -> Bool { @count_of(key) > 0 }
 
 // Whether it has the key's value if it did before, unless that's final, and has gained none.
-pub spec fn History.keeps_value_of(
-  self,
-  key: WriterKey,
-  before: History<T>,
-  writers: Writers,
-) -> Bool {
+spec fn History.keeps_value_of(self, key: WriterKey, before: History<T>, writers: Writers) -> Bool {
   @count_of(key) <= before.count_of(key)
     and if not writers.has_retired(key.writer) { @count_of(key) == before.count_of(key) }
 }
@@ -212,11 +214,6 @@ spec fn value_after<T: Owned + Copy>(start: T?, entries: [Entry<T>], combine: fn
   last = entries.last() else return start
   earlier = value_after(start, entries[..entries.size - 1], combine) else return last.value
   try_combine(earlier, last.value, combine)
-}
-
-// To a proof, this is none if the combiner panics, which a recursive definition has to allow for.
-fn try_combine<T: Owned + Copy>(earlier: T, new: T, combine: pure fn(T, T) -> T) -> T? {
-  combine(earlier, new)
 }
 
 spec fn total_after<T: Owned + Copy>(start: Total, entries: [Entry<T>]) -> Total {

@@ -51,7 +51,7 @@ pub fn Keys.record_block(
   claim @start == old @start and @agrees_with(writers)
   claim @has_recorded(old self, block, block.values.size, cells)
 
-  Block { at, values, weights, key } = block
+  Block { at, values, weights, key } = block  // Otherwise they'd be read again for each value.
   offset = at - @start
   for index, value in values {
     invariant @has_recorded(old self, block, index, cells)
@@ -177,8 +177,8 @@ pub fn Keys.close(
   held.max()
 }
 
-// Drops the entries that closes had to leave. Only a write takes more memory, so each one does this
-// first, wherever its block is.
+// Settles the positions that closes have left worth settling. Only a write takes more memory, so
+// each one does this first, wherever its block is.
 pub fn Keys.settle(edit self, writers: ProofOnly<Writers>, combine: pure fn(T, T) -> T) {
   proved require @agrees_with(writers)
   claim @start == old @start and @agrees_with(writers)
@@ -250,7 +250,7 @@ fn Keys.forget_first(edit self) {
 
 pub spec fn Keys.history(self, position: Int) -> History<T>? { @histories.get(position) }
 
-pub spec fn Keys.holds(self, key: WriterKey, position: Int) -> Bool {
+spec fn Keys.holds(self, key: WriterKey, position: Int) -> Bool {
   @history(position) is some(history) and history.holds(key)
 }
 
@@ -283,13 +283,13 @@ spec fn Keys.has_recorded(
 }
 
 // Whether every position but this one is as it was before.
-pub spec fn Keys.has_same_others(self, before: Keys<T>, position: Int) -> Bool {
+spec fn Keys.has_same_others(self, before: Keys<T>, position: Int) -> Bool {
   every other: Int {
     other == position or identical(@history(other), before.history(other))
   }
 }
 
-pub spec fn Keys.knows(self, writer: Writer) -> Bool { @holdings.knows(writer) }
+spec fn Keys.knows(self, writer: Writer) -> Bool { @holdings.knows(writer) }
 
 // Whether it knows no new writer, and has only forgotten those whose keys hold nothing.
 spec fn Keys.knows_only_needed_of(self, before: Keys<T>) -> Bool {

@@ -1,5 +1,8 @@
 // A sliding buffer that combines overlapping blocks written at future positions, and releases each
-// position once no open writer can add to it.
+// position once no open writer can change it.
+//
+// This file has all that a user can call, and each call's claims say what it promises. Their terms
+// are defined in terms.stet, and the top of store.stet explains how the rest fits together.
 
 pub module
 
@@ -85,8 +88,8 @@ pub type Buffer<T: Owned + Copy> {
   }
 
 // A run of released positions, from `start` up to but not including `end`. Loop over it with `for`,
-// or call `next`, which advances `start`. The holes after the last value aren't stored, so a
-// promise far in the future costs no memory.
+// or call `next`, which advances `start`. The holes past the furthest block that was ever written
+// aren't stored, so a promise far in the future costs no memory. Those that a removal left are.
 pub type Released<T: Owned + Copy> {
   pub readonly start: Int,
   pub readonly end: Int,
@@ -173,7 +176,7 @@ pub fn Buffer.write(
   spec is_for_good = key is none and values.size > 0
   claim @end == if succeeds and is_for_good { max(old @end, at + values.size) } else { old @end }
 
-  // Each position is as if the values that it removes had never been written, and then the block's.
+  // Each position is as if what the key loses had never been written, and the block had come last.
   claim if succeeds {
     every position: Int {
       (removed, added) = (key_at(position, at, block.key), block.entry_at(position))
@@ -181,7 +184,7 @@ pub fn Buffer.write(
     }
   }
 
-  // A block with no key adds each value and weight once, and changes no key.
+  // A block with no key adds each value and weight once, and leaves the keys' values alone.
   claim if key is none { @store.has_same_keyed_values(old @store, @writers) }
   claim if succeeds and key is none {
     every position: Int {
@@ -247,7 +250,7 @@ pub fn Buffer.withdraw(
     result == (old @store).count_held(own, from else promise)
   }
 
-  // Each position is as if the values that it removes had never been written.
+  // Each position is as if what the key loses had never been written.
   claim if succeeds and (old self).promise_of(writer) is some(promise) {
     every position: Int {
       @place(position).is_edit_of(

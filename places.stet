@@ -10,17 +10,17 @@ import ./writers { Writer, Writers }
 // All that a buffer has for one position.
 pub spec data Place<T: Owned + Copy> { cell: Cell<T>, history: History<T>? }
 
-pub spec fn Place.entries(self) -> [Entry<T>] {
+spec fn Place.entries(self) -> [Entry<T>] {
   if @history is some(known) { known.entries } else { [] }
 }
 
-pub spec fn Place.settled(self) -> Cell<T> {
+spec fn Place.settled(self) -> Cell<T> {
   if @history is some(known) { known.settled } else { @cell }
 }
 
-pub spec fn Place.leading_final(self) -> Int { @history?.leading_final else 0 }
+spec fn Place.leading_final(self) -> Int { @history?.leading_final else 0 }
 
-// Whether at least half of its entries are from the first one that can be removed on.
+// Whether at most half of its entries are waiting to be settled.
 pub spec fn Place.is_mostly_needed(self) -> Bool { 2 * @leading_final() <= @entries().size }
 
 pub spec fn Place.holds(self, key: WriterKey) -> Bool {
@@ -85,6 +85,7 @@ pub spec fn is_step<T: Owned + Copy>(
   }
 }
 
+// The log without the value under `removed`, and then with `added`.
 pub spec fn edited<T: Owned + Copy>(
   log: [Entry<T>],
   removed: WriterKey?,
@@ -94,7 +95,7 @@ pub spec fn edited<T: Owned + Copy>(
   if added is some(entry) { kept + [entry] } else { kept }
 }
 
-// Whether `history` is the earlier place's, once it has taken note of the entry.
+// Whether `history` is this place's, once it has taken note of the entry.
 pub spec fn Place.is_noted_in(self, history: History<T>?, entry: Entry<T>) -> Bool {
   (history is none) == (@history is none and entry.key is none)
     and if history is some(known) {
@@ -166,7 +167,8 @@ pub spec fn Place.has_removed(
   }
 }
 
-// Each of a write's three steps is an edit.
+// The rest are lemmas. The first three say that each of a write's steps is an edit.
+
 pub proof fn settling_is_an_edit<T: Owned + Copy>(
   before: Place<T>,
   after: Place<T>,

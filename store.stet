@@ -1,5 +1,40 @@
-// Stores what has been written at the positions that haven't been released. It knows nothing of
-// capacity or refusals, which are Buffer's, and it's only given calls that have been accepted.
+// Stores what has been written at the positions that haven't been released. Start here to learn how
+// the package works inside.
+//
+// How the types fit together:
+//   Buffer             Accepts or refuses each call, and knows where the stream ends.
+//     Writers          The open writers, and their promises.
+//     Store            What the accepted blocks have left. It's never given a refused call.
+//       Cell           One position's combined value, total weight and count.
+//       Keys           What it takes to remove a keyed value. It's only made once a key is used.
+//         History      One position's values, kept apart as entries so that its cell can be worked
+//                      out again without one. Only a position with a removable value has a history.
+//         Holdings     The index the other way, from a writer's key to where it holds values.
+//           Positions  The part of that index for one key.
+// A Place is one position's cell and history together, and only exists in claims.
+//
+// The words for a writer:
+//   open       It may still write, withdraw and promise on this buffer.
+//   closed     It isn't open. To a user, that includes another buffer's writers.
+//   retired    It isn't open, and this buffer has used up its id, so it never can be. Closing a
+//              writer retires it. Claims need this word, since a handle that isn't open may yet be
+//              given out.
+//
+// The words for a value:
+//   removable  An open writer's key *holds* it.
+//   final      Nobody can remove it, since it has no key or its writer has retired.
+//   settled    It's final, and has been combined with all those before it, so it's no longer an
+//              entry. A final value stays an entry while a removable one is before it, since the
+//              combiner may not be associative.
+//
+// A close makes values final, but has no combiner to settle them with. It drops each history that's
+// now all final, since the cell has all that's needed. Where another history starts with final
+// entries, the next removal there settles them. If they're at least half of its entries, so does
+// the next write, wherever its block is.
+//
+// A position's *log* is the list of the values that were written there and not removed, in order of
+// arrival. It isn't stored. The claims say that a place *stands for* its log, and that a write or a
+// withdrawal is an *edit* of it.
 
 import ./blocks { Block }
 import ./cells { Cell, cell_at }
@@ -13,8 +48,8 @@ import ./writers { Writer, Writers }
 pub type Store<T: Owned + Copy> {
   // The positions before this one have been released.
   pub readonly start: Int,
-  // The first cell is for `start`. They only reach as far as something has been written, and stay
-  // when it's removed, so that writing there again needn't make them again.
+  // The first is for `start`. They only reach as far as something has been written, and stay when
+  // it's removed, so that writing there again needn't make them again.
   pub readonly cells: Deque<Cell<T>>,
   // This is none until a key is used, so that other programs' buffers stay small and quick to make.
   keys: Box<Keys<T>>?,

@@ -4,7 +4,7 @@ part of overlap
 
 internal spec fn Buffer.cell(self, position: Int) -> Cell<T> { @place(position).cell }
 
-internal spec fn Buffer.place(self, position: Int) -> Place<T> { @store.place(position) }
+spec fn Buffer.place(self, position: Int) -> Place<T> { @store.place(position) }
 
 spec fn Released.cell(self, position: Int) -> Cell<T> { cell_at(@cells, position - @start) }
 
