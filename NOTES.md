@@ -19,9 +19,8 @@
 - Closing a writer twice does nothing. Nor does closing another buffer's writer, to either buffer.
 - An output's count is of blocks, so a writer that covers a position twice counts twice. A value with a weight of 0 still counts.
 - A weight may be negative, as some windows' are. A total beyond the range of F64 is an infinity.
-- A block with several faults is refused for the first of these: a closed writer, a broken promise, the capacity, the number of weights, a weight that's infinite or NaN.
 - An empty block with no key, from an open writer, is accepted at any position, if its weights are valid, and changes nothing.
 - An empty block under a key is a withdrawal from its position. It's refused as one, or after that for its weights.
 - A key can be used again. Withdrawing one that holds nothing returns 0.
-- A withdrawal may start past the capacity. It's refused for a closed writer, and else for a position before the writer's promise, whether or not the key holds anything there.
+- A withdrawal may start past the capacity. One that starts before the writer's promise is refused, whether or not the key holds anything there.
 - If `release_before` stops short, it doesn't remember the rest, and the stream gets no longer. Given a position that has passed, its empty result is at the buffer's own position.

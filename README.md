@@ -1,8 +1,11 @@
 # overlap
 
-A sliding buffer that combines overlapping blocks written at future positions, and releases each position once no open writer can change it. It's for audio mixing, windowed filtering, demand projections, and anything else that adds overlapping blocks into one stream.
+This package adds overlapping blocks of values into one stream. It's for audio mixing, windowed filtering, demand projections, and anything else where several writers contribute to the same future positions. Its buffer combines the overlaps with a function of yours, and releases each position once no open writer can change it.
 
-Add it to a project with `stet add PATH/TO/overlap local/overlap`. Below its entry in package.stet, add the line `may use Random.bytes`, which it needs to tell one buffer's writers from another's. Then:
+## Getting started
+Add the package to a project with `stet add PATH/TO/overlap local/overlap`. Below its entry in package.stet, add the line `may use Random.bytes`, which it needs to tell one buffer's writers from another's.
+
+The main job has four steps. You open a writer for each source, and write its blocks at absolute positions. You promise a position before which that writer will write no more, or close it when it's done. Then you release the positions that every open writer has moved past.
 
 ```stet
 import local/overlap { Buffer }
@@ -31,10 +34,53 @@ fn main() {
 }
 ```
 
+Positions come out once each, in order. Each output has a `position`, a combined `value`, a total `weight`, and a `count` of the blocks that covered it. A position that nobody wrote is a hole, which has no value, and a weight and count of 0. Once no writer is open, everything is finished up to the furthest opening, promise, remaining value or release.
+
 demo/main.stet is a longer example, with weights, a hole and refusals.
 
+## What to watch for
+- **Every call on a buffer has to pass the same combiner.** The package assumes that, and can't check it.
+- **A writer that neither promises nor closes holds back the stream.** Writing doesn't move its promise, and no kind of release overtakes it.
+- **To say that a writer is done, close it.** A promise lengthens the stream, even after its writer closes, so promising `Int.max_value()` ends in a run of holes that no loop would finish.
+- **A release is final,** even if you leave its loop early. Pass a `limit` to take less.
+- **Weights don't scale values.** For a weighted mean, write each value times its weight, and divide the output's value by its weight.
+- **The last bits of a float value can depend on arrival order,** because `a + b` on floats isn't quite associative. Use integers if they mustn't. Weights don't have this problem, since they're added exactly and rounded once.
+- **A writer only works with the buffer that opened it,** and with copies of that buffer that are made later. Any other buffer treats it as closed.
+- **A combiner mustn't panic,** as `a + b` does when integers overflow. That can leave a block partly written or partly removed, and nothing on this page holds for the buffer afterward.
+- **A `capacity` or a `limit` has to be from 0 to 2^56,** or the call panics. So `Int.max_value()` won't do for "no limit".
+- **A program that's marked `must not panic` can't use this package,** whatever its combiner. `stet prove` rejects its calls that open, write, withdraw or release.
+
+## Calls
+
+| Call | What it does |
+|-|-|
+| `Buffer<T>.new(capacity, start = 0)` | It makes a buffer for values of any type that can be copied. Blocks may cover the next `capacity` positions to be released. |
+| `open(from)` | It returns a writer, which promises to write nothing before `from`. |
+| `write(writer, at, values, combine, weights = :uniform(1.0), key = none)` | It adds a block, or refuses it whole. Where the block overlaps, the value becomes `combine(earlier, new)`. For a window, pass `:per_value(window)`. With a `key`, it first removes all that the key holds at `at` and after. |
+| `withdraw(writer, key, combine, from = none)` | It removes all that the key holds at `from` and after, and returns how many values went. `from` is the writer's promise by default. |
+| `promise(writer, position)` | It moves the writer's promise forward. |
+| `close(writer)` | It ends the writer, and keeps what it wrote, with a key or without. |
+| `release(limit = none)` | It takes out the finished positions, or the first `limit` of them. Loop over the result, or call `.list()` on it. |
+| `release_before(position)` | It takes out every position before the given one, even past the end of the stream or the capacity, but stops at the earliest promise of an open writer. A position that has passed gives nothing, and changes nothing. The result is like `release`'s, and the two can be mixed. |
+| `peek(position)` | It returns what an unreleased position has so far. |
+| `position`, `finished_before()`, `room_before()` | These give the next position to be released, the first that isn't finished, and the first that doesn't fit. |
+| `promise_of(writer)` | It returns the writer's promise, or none if the writer isn't open on this buffer. |
+
+## Refusals
+A refused call fails with a `Refusal`, and changes nothing. A block with several faults is refused for the first of these, whether or not it has a key:
+
+1. `:closed_writer` means that the writer is closed, or belongs to another buffer.
+2. `:broken_promise` means that the block starts before the writer's promise.
+3. `:over_capacity` means that the block reaches past the capacity.
+4. `:wrong_weight_count` means that a list of weights isn't the size of the block.
+5. `:weight_not_finite` means that a weight is infinite or NaN.
+
+A withdrawal or a promise is refused for the first two in the same way, so a promise can't move backward. Opening a writer at a position that has been released is refused as `:already_released`. A close or a release is never refused.
+
+After `:over_capacity`, release and try again. You may first have to move this writer's promise, or wait for a slower writer. But a block that's longer than the capacity never fits, so split it.
+
 ## Revising and withdrawing
-A block that's written under a key can be taken back, from its writer's promise on. A key is any Int that the writer chooses, and other writers' keys are unrelated.
+A block that's written under a key can be taken back, from its writer's promise on, and a block without one can't. A key is any Int that the writer chooses, and other writers' keys are unrelated. Writing under a key again removes all that it holds from the new block's position on, even past that block's end. The new block then arrives after the values that are already there.
 
 ```stet
 import local/overlap { Buffer }
@@ -60,7 +106,9 @@ fn main() {
 }
 ```
 
-Removed values leave no trace in a value, a weight, a count or the stream's length. What remains is combined again in order of arrival, so the combiner needn't be associative or commutative, and a float sum is right to the last bit. **Every call on a buffer has to pass the same combiner.** The package assumes that, and can't check it.
+Removed values leave no trace in a value, a weight, a count or the stream's length. What remains is combined again in order of arrival, so the combiner needn't be associative or commutative, and a float sum is right to the last bit.
+
+**A removal can overflow a narrow sum that every write kept in range.** Say that `i16` values of 20,000, then -20,000 under a key, and then 20,000 are added at one position. Withdrawing that key, or even revising it to the same value, adds the other two, and `a + b` panics. Use a wider type or a saturating sum.
 
 ## Keeping up with a clock
 A sound card wants its next samples on every tick, whether or not anything is playing. `release_before(position)` goes past the end of the stream, and past the capacity, and gives holes where nobody wrote.
@@ -94,7 +142,7 @@ fn main() {
 }
 ```
 
-**It never overtakes an open writer.** If one has promised less than the position that you give, the release stops at that promise, and the result's `end` says where. So before each tick, let the open writers write what they have for it. Then have each one whose promise is before the tick's end promise that end, even if it's silent. Leave the others alone: a writer that was opened for a later sound has already promised more, and a promise can't move backward. If a tick does come up short and you pad it, the next result begins with the positions that you padded, so skip the outputs whose `position` has passed.
+**It never overtakes an open writer, and it moves no promise.** If a writer has promised less than the position that you give, the release stops at that promise, and the result's `end` says where. So before each tick, let the open writers write what they have for it. Then have each one whose promise is before the tick's end promise that end, even if it's silent. Leave the others alone, since a writer that was opened for a later sound has already promised more, and a promise can't move backward.
 
 ```stet
 import local/overlap { Buffer, Writer }
@@ -119,86 +167,54 @@ fn main() {
 }
 ```
 
-## Calls
+If a tick does come up short and you pad it, the next result begins with the positions that you padded, so skip the outputs whose `position` has passed.
 
-| Call | What it does |
-|-|-|
-| `Buffer<T>.new(capacity, start = 0)` | Makes a buffer for values of any type that can be copied. Blocks may cover the next `capacity` positions to be released. |
-| `open(from)` | Returns a writer, which promises to write nothing before `from`. It's refused if `from` has been released. |
-| `write(writer, at, values, combine, weights = :uniform(1.0), key = none)` | Adds a block, or refuses it whole. Where it overlaps, the value becomes `combine(earlier, new)`. For a window, pass `:per_value(window)`. With a `key`, it first removes all that the key holds at `at` and after. |
-| `withdraw(writer, key, combine, from = none)` | Removes all that the key holds at `from` and after, and returns how many values went. `from` is the writer's promise by default, and can't be before it. |
-| `promise(writer, position)` | Moves the writer's promise forward. Writing doesn't move it. |
-| `close(writer)` | Ends the writer, and keeps what it wrote, with a key or without. |
-| `release(limit = none)` | Takes out the finished positions, or the first `limit` of them. Loop over the result, or call `.list()` on it. Each output has a `position`, an optional `value`, a total `weight` and a `count`. |
-| `release_before(position)` | Takes out every position before the given one, even past the end of the stream or the capacity, but stops at the earliest promise of an open writer. It's never refused, and a position that has passed gives nothing. The result is like `release`'s, and the two can be mixed. |
-| `peek(position)` | Returns what an unreleased position has so far. |
-| `position`, `finished_before()`, `room_before()` | The next position to be released, the first that isn't finished, and the first that doesn't fit. |
-| `promise_of(writer)` | Returns the writer's promise, or none if it isn't open on this buffer. |
-
-A refused call fails with a `Refusal`, and changes nothing. After `:over_capacity`, release and try again. You may first have to move this writer's promise, or wait for a slower writer. But a block that's longer than the capacity never fits, so split it.
-
-- **Weights don't scale values.** For a weighted mean, write each value times its weight, and divide the output's value by its weight.
-- **Weights are added exactly,** and rounded once, so their total doesn't depend on arrival order. But `a + b` on floats isn't quite associative, so the last bits of such a *value* can. Use integers if they mustn't.
-- **A writer that neither promises nor closes holds back the stream,** for both kinds of release.
-- **To say that a writer is done, close it.** A promise lengthens the stream, even after its writer closes, so promising `Int.max_value()` ends in a run of holes that no loop would finish.
-- **A writer only works with the buffer that opened it,** and with copies of that buffer that are made later. Any other buffer treats it as closed.
-- **A release is final,** even if you leave its loop early. Pass a `limit` to take less.
-
-## Cost
-A write takes time in proportion to its block, and to any gap that it leaves after the furthest block so far. The combiner returns a new value, so one that joins lists or texts copies all that a position has each time. Opening, promising and closing take time logarithmic in the number of writers. Closing also takes time for each position where that writer's keys still hold a value, but never for a run of holes.
-
-Memory depends on how far ahead blocks have been written, and not on the capacity. For numbers it's 50 to 100 bytes a position, since it grows by doubling, and it isn't given back. A release takes another 50 for each position that it holds, so pass a `limit` to keep that small. Holes past the furthest block cost it no time or memory until you loop over them, however many there are. A block that was withdrawn or revised still counts for that: its room stays, so writing there again doesn't pay for the gap again, and a release pays once for the holes that it left. A position whose weights span more than some 100 bits takes 550 bytes more.
-
-Keys cost a program that uses none less than a tenth, in time or memory. A keyed number takes some 150 ns to write or revise, and about 180 bytes more. Each key takes about 130 bytes, and its writer 170, while it holds something. Removing a value combines its position again, in time proportional to the values from the first one under an open writer's key on, whatever the rest of the buffer holds.
-
-For that, a position needs the values that open writers hold under keys, and every value that arrives after one of them, with a key or without. **Memory for keys is in proportion to the most that was needed at one time.** A position or a key gives back its room as its values go, without waiting for a release, and only the buffer as a whole keeps the room of its busiest moment. So memory is bounded in an endless stream of keys or of revisions.
-
-Once a writer has closed, its keys make no later value costly. The close drops the values that were only kept for them, which takes some 80 ns for each position, and a little for each value. But where another open writer's key comes after them, they have to be combined first, and `close` has no combiner. So a later write or removal does that once, in time proportional to those values. If they're at least half of what their position keeps, it's the very next write, wherever its block is.
-
+## Time and memory
 bench/main.stet overlaps an hour of 48 kHz sound, four windows deep, in 5 to 6 seconds and under 15 MB. That's about 8 ns a value. Build it with `stet build bench/main.stet -o tmp/bench`.
 
+- **A write takes time in proportion to its block,** and to any gap that it leaves after the furthest block so far. The combiner returns a new value, so one that joins lists or texts copies all that a position has each time.
+- **Opening, promising and closing take time logarithmic in the number of writers.** A close never pays for a run of holes.
+- **Memory depends on how far ahead blocks have been written,** and not on the capacity. For numbers it's 50 to 100 bytes a position, and it isn't given back. A position whose weights span more than some 100 bits takes 550 bytes more.
+- **A release takes another 50 bytes for each position that it holds,** so pass a `limit` to keep that small. Holes past the furthest block cost no time or memory until you loop over them, however many there are.
+
+### What keys add
+A program that uses no keys pays less than a tenth for them, in time or memory. One that does use them should plan for these costs.
+
+- **One key makes the buffer's later plain writes up to about twice as slow,** even after its values have been released.
+- **A keyed number takes some 150 ns to write or revise, and about 180 bytes more.** Each key takes about 130 bytes, and its writer 170, while it holds something.
+- **A position keeps each value that an open writer's key holds, and every value that arrives after one,** with a key or without. Memory for keys is in proportion to the most of those that there were at one time. It doesn't wait for a release to be used again, so it's bounded in an endless stream of fresh keys or of revisions.
+- **Removing a value takes time in proportion to the values that its position keeps.** Keys elsewhere in the buffer don't slow it, but revising each of many keys over the same positions takes quadratic time.
+- **A block that was removed still counts as the furthest so far.** Writing there again doesn't pay for the gap again, but a release pays once for the holes that it left.
+- **Closing takes some 80 ns for each position where the writer's keys still hold a value,** and a little for each value that's kept there. After that, its keys make no later value costly. But where another open writer's key came after them, one later write or removal pays to combine those values, and that may be the very next write, wherever its block is.
+
 ## What's proved
-These rules are proved for Int values, combined by a sum or the maximum. Other value types and combiners run the same code, but rely on the tests. For weights, the proofs cover which ones go into a position's total, and the arithmetic is only tested.
+The proofs are for Int values that are combined by a sum or the maximum. Other values and combiners run the same code, but rely on the tests. For weights, the proofs cover which ones go into a position's total, and the arithmetic is only tested.
 
-**Releasing**
-- Each position is released once, in order, with none skipped, and only after every open writer has moved past it. That holds for both kinds of release.
-- A `release` with no limit takes all that's finished.
-- `release_before` reaches exactly the given position, or the earliest promise of an open writer if that comes first. Given a position at or before the buffer's own, it gives nothing and changes nothing.
-- A release gives what a peek would have shown, and a hole's weight is 0. Later positions stay as they were, with their keys, and no promise moves.
-- A new buffer has no writer and nothing to release. The stream reaches exactly as far as the furthest accepted opening, promise, remaining value or release, and only `release_before` goes past its end.
+- **Nothing is released twice, or too soon.** Both kinds of release give each position once, in order, with none skipped, and only after every open writer has moved past it. They give what a peek would have shown, and leave later positions and all promises alone.
+- **Nothing is held back.** A `release` with no limit takes all that's finished, and `release_before` goes as far as you ask, unless an open writer's promise comes first. The stream is exactly as long as this page says, and only `release_before` goes past its end.
+- **A block or a withdrawal is accepted exactly when it keeps the rules.** A refused call changes nothing, and gives the right reason, in the order above.
+- **Each accepted value lands once, at the right position, with its weight.** A hole's weight is 0.
+- **Taking values back leaves no trace.** A revision or a withdrawal removes just what that writer's key holds from the given position on, and a withdrawal counts those values correctly. Each position's value, weight and count are then what they'd be if those values had never been written.
+- **A writer can't disturb what isn't its own.** It can't remove another writer's values or those with no key, or change anything before its promise. One that isn't open can't change the buffer at all, and a closed one never opens again.
+- **Values aren't kept without need.** A position only keeps separate values while an open writer's key holds one there. After an accepted write, no position keeps more than twice as many as it needs.
 
-**Accepting and refusing**
-- A block, with a key or without, is accepted exactly when its writer is open, it keeps the promise, it fits the capacity and its weights are valid.
-- A withdrawal is accepted exactly when its writer is open and it keeps the promise.
-- A refused call changes nothing, and gives the right reason. For a block with several faults, that's the first in the order that NOTES.md gives.
-- A writer that isn't open on a buffer can't change it, and a closed writer never becomes open again.
+The rest are proved with a wrapping sum (`a +% b`) or the maximum as the combiner.
 
-**Writing, revising and withdrawing**
-- An accepted block with no key adds each value and its weight to the right position once, and adds one to that position's count. It leaves the other positions alone.
-- A revision or a withdrawal removes exactly what that writer's key holds from the given position on. It changes no other writer's values, no value without a key, and nothing before the writer's promise. A withdrawal returns how many values went.
-- A position's value, weight and count are what they'd be if the removed values had never been written, as long as every call passes the same combiner. That the values are combined in order of arrival is only tested.
-
-**What's kept for keys**
-- A position only keeps values apart while an open writer's key holds a value there. After an accepted write, no position keeps more than twice as many as it needs. Both count values, and the bytes that they take are only tested.
-
-**Order of calls,** with a wrapping sum (`a +% b`) or the maximum as the combiner
-- Two blocks with no key, written one after the other, give the same values, counts, refusals and stream length in either order. They give the same weights too, if adding weights ignores order, which is only tested.
-- It makes no difference to an answer or an output whether a block with no key comes just before or just after another writer opens, promises or closes.
-- A release gives the same outputs just before a write, a revision or a withdrawal as just after it.
-- Releasing first only changes whether or why a block with no key is refused if it was over the capacity. If the block is accepted both ways, or refused both ways, the same values are left in the buffer.
-
-**Panics,** with those same two combiners
-- Making a buffer, opening, writing, revising, withdrawing, promising, closing, releasing, peeking and taking the next output never panic, unless memory runs out, or a count of writers or of one position's blocks reaches 2^48.
-
-Your own code can still panic in a call. A `capacity` or a `limit` has to be from 0 to 2^56, so `Int.max_value()` won't do for "no limit". And a combiner that panics, as `a + b` does when integers overflow, can leave a block partly written or partly removed. The rules above say nothing about a buffer after that.
+- **Two blocks with no key can be swapped.** They get the same answers, and leave the same values, counts and stream length. They leave the same weights too, if adding weights ignores order, which is only tested.
+- **A block with no key can be swapped with another writer's opening, promise or close,** and no answer or output changes.
+- **A release gives the same outputs just before a write, a revision or a withdrawal as just after it.** For a block with no key, releasing first only changes the answer if the block was over the capacity. If it's accepted both ways, or refused both ways, the same values are left.
+- **No call that changes a buffer panics,** and nor does making one, peeking or taking the next output. The exceptions are running out of memory, and a count of writers or of one position's blocks that reaches 2^48.
 
 ## What's only tested
-- The text of a refusal.
-- That a position's weight is the exact sum of its weights, rounded once, and so ignores their order. It's compared with `math.exact_sum`.
-- That another buffer's writer isn't open on this one. That rests on their random 63-bit tags being different, which fails about once in 2^63.
-- That the whole output is the same for any order of many blocks, and for tasks that race through one buffer, with a clock or without.
-- That holes past the furthest block cost a release nothing.
-- That the order of revisions and withdrawals matters only under one writer's one key.
-- Other value types and combiners, and that values are combined in order of arrival, as `combine(earlier, new)`. A buffer of texts, with a combiner that shows the order, is compared with a plain model over random calls.
-- That memory for keys follows what's needed, that a revision isn't slowed by keys elsewhere or by a closed writer's, and that neither a close nor a second write pays for a gap. test/cost.py measures long jobs, and test/scenes.py drawn ones. What keys cost a program that uses none was measured by hand.
-- That the examples above print what they say, with no grant but `Random.bytes` (test/readme.py).
+- Values are combined in order of arrival, as `combine(earlier, new)`, for any type and combiner. The tests compare a buffer of texts with a plain model over random calls, with a combiner that shows the order.
+- The whole output is the same for any order of many blocks, and for tasks that race through one buffer, with a clock or without.
+- The order of revisions and withdrawals matters only under one writer's one key.
+- A position's weight is the exact sum of its weights, rounded once, and so ignores their order. The tests compare it with `math.exact_sum`.
+- Another buffer's writer isn't open on this one. That rests on their random 63-bit tags being different, which fails about once in 2^63.
+- Each refusal has the right text.
+- Holes past the furthest block cost a release nothing.
+- The memory for keys follows what's needed, a revision isn't slowed by keys elsewhere or by a closed writer's, and neither a close nor a second write pays for a gap. test/cost.py measures long jobs, and test/scenes.py drawn ones. The figures on this page were measured by hand, as was what keys cost a program that uses none.
+- The examples above print what they say, with no grant but `Random.bytes`. test/readme.py runs them.
+
+## Changing the package
+overlap.stet has the calls and their claims, and proved.stet has the rules about several calls. The top of store.stet explains how the types fit together, and NOTES.md has the finer rules. `.ci/run` runs every proof and test.
