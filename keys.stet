@@ -54,6 +54,7 @@ pub fn Keys.record_block(
   Block { at, values, weights, key } = block  // Otherwise they'd be read again for each value.
   offset = at - @start
   for index, value in values {
+    // The values so far have been recorded, and the other positions are as they were.
     invariant @has_recorded(old self, block, index, cells)
 
     entry = Entry { key, value, weight: weights.at(index) }

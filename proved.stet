@@ -134,6 +134,8 @@ pub fn write_commutes_with_other_calls(
   } by {
     later = edited(log, none, block.adds(position, block_first))
     log_is_kept(written, early, position, later, (a, b) => combiner.apply(a, b))
+
+    // The other call keeps the log when it comes before the block, too.
     log_is_kept(buffer, called, position, log, (a, b) => combiner.apply(a, b))
   }
 
